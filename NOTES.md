@@ -1,0 +1,22 @@
+# Notes
+
+## Open questions about the spec
+- **What is a "repetition period"?** It's read as the number of noise cells after which the pattern
+  repeats, and the tile holds exactly one repeat. So a period of 4 makes a tile 4 stones across. It
+  could also have meant a distance in pixels, with several repeats in a tile.
+- **How wide is the box filter?** A box of 2 by 2 pixels never reaches an edge, so it would have
+  nothing to wrap around. This box is 3 by 3, centered on the 2 by 2 pixels that it replaces, and so
+  it takes in half a pixel on each side.
+- **May a tile have any size?** Each level has to be half the one above, so a size that isn't a
+  power of two is refused, and not rounded.
+- **How large may a tile be?** The spec has no limit, but a tile is rendered in memory. A tile and
+  its padding may each be up to 16,384 pixels, the largest texture that most graphics cards take.
+
+## Rules that must always hold
+1. A texture repeats with no seam, at every mip level.
+2. Any coordinate, even a negative one, samples the pixel of the tile at that coordinate modulo the
+   tile's size.
+3. Each mip level is half the size of the one above it, down to one pixel.
+4. No two levels overlap in the atlas, counting their padding, and none sticks out of it.
+5. A level's padding is copied from its opposite edge.
+6. The index says where each level really is in the atlas that's beside it.

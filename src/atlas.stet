@@ -1,0 +1,145 @@
+// One picture that holds many tiles, and the index of where they are.
+import ./light { Pixel }
+import ./packing { Square }
+import ./tiles { Tile }
+
+pub type Padding = Int where 0 <= it <= tiles.max_size
+
+// One mip level of one texture. Level 0 is the full size.
+pub data Sprite { name: Text, level: Int, tile: Tile<Pixel> }
+
+// Where a sprite's own pixels are. Its padding is outside that square, on all four sides.
+pub data Entry { name: Text, level: Int, x: Int, y: Int, size: Int }
+
+pub type Atlas {
+  pub readonly width: Int,
+  pub readonly height: Int,
+  pub readonly padding: Padding,
+  pub readonly entries: List<Entry>,
+  pub readonly rows: List<List<Pixel>>,
+}
+  claim has_size(@rows, @width, @height)
+  // Every entry is inside the picture, and so is its padding.
+  claim every entry in @entries {
+    @padding <= entry.x <= @width - entry.size - @padding
+      and @padding <= entry.y <= @height - entry.size - @padding
+  }
+  // Any two entries have room for the padding of both between them.
+  claim every i in 0..@entries.size {
+    every j in 0..i { are_apart(@entries[i], @entries[j], 2 * @padding) }
+  }
+
+spec fn has_size(rows: [List<Pixel>], width: Int, height: Int) -> Bool {
+  rows.size == height and every row in rows { row.size == width }
+}
+
+spec fn are_apart(a: Entry, b: Entry, gap: Int) -> Bool {
+  a.x + a.size + gap <= b.x
+    or b.x + b.size + gap <= a.x
+    or a.y + a.size + gap <= b.y
+    or b.y + b.size + gap <= a.y
+}
+
+// The tile is where the entry says, and goes on repeating through the padding around it.
+spec fn shows(rows: [List<Pixel>], entry: Entry, tile: Tile<Pixel>, padding: Int) -> Bool {
+  every y in entry.y - padding..entry.y + entry.size + padding {
+    every x in entry.x - padding..entry.x + entry.size + padding {
+      rows[y][x] == tile.at(x - entry.x, y - entry.y)
+    }
+  }
+}
+
+spec fn describes(entry: Entry, sprite: Sprite) -> Bool {
+  entry.name == sprite.name and entry.level == sprite.level and entry.size == sprite.tile.size
+}
+
+const background = Pixel { red: 0, green: 0, blue: 0 }
+
+// Packs and paints the sprites. They take the least room if the largest come first.
+pub fn Atlas.new(sprites: [Sprite], padding: Padding) -> Atlas {
+  claim result.padding == padding and result.entries.size == sprites.size
+  claim every i in 0..sprites.size { describes(result.entries[i], sprites[i]) }
+  claim every i in 0..sprites.size {
+    shows(result.rows, result.entries[i], sprites[i].tile, padding)
+  }
+
+  layout = packing.pack(sprites.map(sprite => packing.Side(sprite.tile.size + 2 * padding)))
+  entries = List.filled_by(sprites.size, i => entry_in(layout.squares[i], sprites[i], padding))
+  var rows = List.filled(layout.height, List.filled(layout.width, background))
+  for i, sprite in sprites {
+    invariant has_size(rows, layout.width, layout.height)
+    invariant every j in 0..i { shows(rows, entries[j], sprites[j].tile, padding) }
+
+    paint(edit rows, entries[i], sprite.tile, padding)
+  }
+
+  Atlas { width: layout.width, height: layout.height, padding, entries, rows }
+}
+
+fn entry_in(square: Square, sprite: Sprite, padding: Padding) -> Entry {
+  Entry {
+    name: sprite.name,
+    level: sprite.level,
+    x: square.x + padding,
+    y: square.y + padding,
+    size: sprite.tile.size,
+  }
+}
+
+// Paints the entry's square and its padding, and leaves every other pixel alone.
+fn paint(edit rows: [List<Pixel>], entry: Entry, tile: Tile<Pixel>, padding: Padding) {
+  claim every y in 0..rows.size { rows[y].size == (old rows)[y].size }
+  claim every y in 0..rows.size {
+    every x in 0..rows[y].size {
+      rows[y][x]
+        == if covers(entry, padding, x, y) {
+          tile.at(x - entry.x, y - entry.y)
+        } else {
+          (old rows)[y][x]
+        }
+    }
+  }
+
+  for y in entry.y - padding..entry.y + entry.size + padding {
+    paint_row(edit rows[y], entry, tile, padding, y)
+  }
+}
+
+fn paint_row(edit row: [Pixel], entry: Entry, tile: Tile<Pixel>, padding: Padding, y: Int) {
+  require entry.y - padding <= y < entry.y + entry.size + padding
+
+  claim every x in 0..row.size {
+    row[x]
+      == if covers(entry, padding, x, y) { tile.at(x - entry.x, y - entry.y) } else { (old row)[x] }
+  }
+
+  for x in entry.x - padding..entry.x + entry.size + padding {
+    row[x] = tile.at(x - entry.x, y - entry.y)
+  }
+}
+
+spec fn covers(entry: Entry, padding: Int, x: Int, y: Int) -> Bool {
+  entry.x - padding <= x < entry.x + entry.size + padding
+    and entry.y - padding <= y < entry.y + entry.size + padding
+}
+
+// Passes the picture to `add` as a binary PPM, a piece at a time.
+pub fn Atlas.write_ppm<E>(self, add: fn([u8]) fails E) {
+  add("P6\n{@width} {@height}\n255\n")
+  var bytes = List<u8>()
+  for row in @rows {
+    bytes.clear()
+    for pixel in row { bytes.extend([pixel.red, pixel.green, pixel.blue]) }
+    add(bytes)
+  }
+}
+
+pub fn Atlas.index(self) -> Text {
+  var text = "# atlas WIDTH HEIGHT PADDING\natlas {@width} {@height} {@padding}\n"
+  text.add("# tile NAME LEVEL X Y SIZE\n")
+  for entry in @entries.sorted_by(entry => (entry.name[..], entry.level)) {
+    text.add("tile {entry.name} {entry.level} {entry.x} {entry.y} {entry.size}\n")
+  }
+
+  text
+}

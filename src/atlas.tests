@@ -1,0 +1,43 @@
+// Each pixel's red is a letter, so that a picture can be read as text.
+fn lettered(name: Str, level: Int, lines: [Str]) -> Sprite {
+  tile = tiles.filled_by(lines.size, (x, y) => Pixel { red: lines[y][x], green: '1', blue: '2' })
+  Sprite { name, level, tile }
+}
+
+fn Atlas.letters(self) -> List<Text> {
+  @rows.map(row => row.map(pixel => if pixel == background { '.' } else { pixel.red }).utf8_lossy())
+}
+
+test "padding comes from the opposite edge, and its corners from the opposite corner" {
+  atlas = Atlas([lettered("a", 0, ["abcd", "efgh", "ijkl", "mnop"])], 1)
+  expect atlas.letters() == ["pmnopm", "dabcda", "hefghe", "lijkli", "pmnopm", "dabcda"]
+}
+
+test "padding that's wider than the tile goes on repeating it" {
+  atlas = Atlas([lettered("a", 0, ["ab", "cd"])], 3)
+  expect atlas.letters().join("") == ("dc".repeat(4) + "ba".repeat(4)).repeat(4)
+}
+
+test "the index goes by name and level, and points inside the padding" {
+  atlas = Atlas(
+    [lettered("sand", 0, ["ab", "cd"]), lettered("sand", 1, ["e"]), lettered("moss", 0, ["m"])],
+    1,
+  )
+  expect atlas.letters() == ["dcdc..", "baba..", "dcdc..", "baba..", "eeemmm", "eeemmm", "eeemmm"]
+  expect atlas.index() == """
+    # atlas WIDTH HEIGHT PADDING
+    atlas 6 7 1
+    # tile NAME LEVEL X Y SIZE
+    tile moss 0 4 5 1
+    tile sand 0 1 1 2
+    tile sand 1 1 5 1
+
+    """
+}
+
+test "a PPM has its header, and then each row's red, green and blue" {
+  atlas = Atlas([lettered("a", 0, ["ab", "cd"]), lettered("a", 1, ["e"])], 0)
+  var file = List<u8>()
+  atlas.write_ppm(piece => file.extend(piece))
+  expect file == concat(["P6\n2 3\n255\n", "a12b12", "c12d12", "e12", [0, 0, 0]])
+}

@@ -1,0 +1,45 @@
+import ./textures { Kind }
+
+const black = Pixel { red: 0, green: 0, blue: 0 }
+const white = Pixel { red: 255, green: 255, blue: 255 }
+
+fn gray_texture(kind: Kind, size: Int, period: Int, seed: u64) -> Texture {
+  Texture { name: "a", kind, size, period, ramp: [black, white], seed }
+}
+
+test "a ramp runs evenly through its colors, and stops at its ends" {
+  orange = Pixel { red: 200, green: 100, blue: 0 }
+  expect [-1.0, 0.0, 0.25, 0.5, 1.0, 2.0].map(shade => blend([black, orange, white], shade).pixel())
+    == [black, black, Pixel { red: 100, green: 50, blue: 0 }, orange, white, white]
+}
+
+type Period = Int where 1 <= it <= 64
+
+test "a pattern repeats with its tile" (kind: Kind, period: Period, seed: u64, x: i8, y: i8) {
+  texture = gray_texture(kind, 64, period, seed)
+  here = color_at(texture, x, y)
+  for there in [color_at(texture, Int(x) + 64, y), color_at(texture, x, Int(y) - 64)] {
+    expect (here - there).red.abs() < 0.000001
+  }
+}
+
+test "each kind uses much of its ramp, and changes with the seed" {
+  kind = each(Kind.all)
+  tile = render(gray_texture(kind, 64, 4, 0))
+  shades = tile.rows.flat_map(row => row.map(color => color.pixel().red))
+  expect Set.of(shades).size > 128
+  expect tile != render(gray_texture(kind, 64, 4, 1))
+}
+
+// How often the shade passes through its middle, along every row.
+fn crossings(tile: Tile<Rgb>) -> Int {
+  tile.rows.sum(row => {
+    List.filled_by(row.size - 1, x => (row[x].red < 0.2) != (row[x + 1].red < 0.2)).count(it => it)
+  })
+}
+
+test "a higher period has more features" {
+  kind = each(Kind.all)
+  expect crossings(render(gray_texture(kind, 128, 8, 0)))
+    > crossings(render(gray_texture(kind, 128, 2, 0)))
+}

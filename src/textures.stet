@@ -5,7 +5,7 @@ import colors
 import ./light { Pixel }
 import ./tiles { TileSize }
 
-pub type Kind = clouds
+pub type Kind = stone | moss | sand | clouds
 
 pub type Period = Int where 1 <= it <= tiles.max_size
 

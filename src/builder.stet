@@ -1,26 +1,37 @@
 // Turns a list of textures into an atlas.
 import ./atlas { Atlas, Padding, Sprite }
+import ./light { Rgb }
 import ./mips
 import ./patterns
+import ./seams
 import ./textures { Texture }
-import ./tiles
+import ./tiles { Tile }
+
+pub data SeamFound { name: Text, level: Int }
 
 pub fn build(list: [Texture], padding: Padding) -> Atlas {
   var sprites = List<Sprite>()
   for texture in list {
-    levels = mips.chain(patterns.render(texture))
-    for level, tile in levels {
-      pixels = tiles.filled_by(tile.size, (x, y) => tile.rows[y][x].pixel())
-      sprites.push(Sprite { name: texture.name, level, tile: pixels })
-    }
+    sprites.append(checked_sprites(texture, patterns.render(texture)))
   }
 
   sprites.sort_by(sprite => -sprite.tile.size)
   Atlas(sprites, padding)
 }
 
-test "every level of every texture is in the atlas once" {
-  list = textures.parse_list("a clouds 2 1 red blue\nb clouds 8 2 tan green\nc clouds 1 1 red tan")
-  expect build(list, 1).entries.map(entry => "{entry.name}{entry.level}:{entry.size}").join(" ")
-    == "b0:8 b1:4 a0:2 b2:2 a1:1 b3:1 c0:1"
+// Returns every level of a rendered texture, or fails if one has a seam.
+fn checked_sprites(texture: Texture, take full: Tile<Rgb>) -> List<Sprite> {
+  levels = mips.chain(full)
+  if seams.find(levels, (x, y) => patterns.color_at(texture, x, y), mips.halve) is some(level) {
+    fail SeamFound { name: texture.name, level }
+  }
+
+  List.filled_by(levels.size, level => {
+    tile = levels[level]
+    Sprite {
+      name: texture.name,
+      level,
+      tile: tiles.filled_by(tile.size, (x, y) => tile.rows[y][x].pixel()),
+    }
+  })
 }

@@ -19,7 +19,7 @@ Options is cli.Cli {
 }
 
 // The ways that a run can fail. Each one holds the message for the user.
-type Failure = bad_input(Text) | write_failed(Text)
+type Failure = seam(Text) | bad_input(Text) | write_failed(Text)
 
 fn picture_path(folder: Path) -> Path { "{folder}/atlas.ppm" }
 fn index_path(folder: Path) -> Path { "{folder}/atlas.txt" }
@@ -33,11 +33,13 @@ fn save(packed: Atlas, folder: Path) {
 fn run(options: Options) {
   text = io.read_text(options.list.path()) catch e { fail Failure.bad_input("{e}") }
   list = textures.parse_list(text) catch e { fail Failure.bad_input(e.message()) }
-  packed = builder.build(list, options.padding)
+  packed = builder.build(list, options.padding) catch e {
+    fail Failure.seam("'{e.name}' has a seam at level {e.level}, so nothing was saved")
+  }
+
   save(packed, options.folder.path()) catch e { fail Failure.write_failed("{e}") }
-  Console.print(
-    "saved {packed.entries.size.with_noun("level", "levels")} in an atlas of {packed.width} by {packed.height} pixels"
-  )
+  Console.print("checked {packed.entries.size.with_noun("level", "levels")}, and found no seams")
+  Console.print("saved an atlas of {packed.width} by {packed.height} pixels")
 }
 
 // Prints the message on standard error, with any control characters escaped, and returns the code.
@@ -49,6 +51,7 @@ fn main() -> u8 {
   options = cli.read<Options>("atlas") catch e { return cli.report(e) }
   run(options) catch failure {
     return match failure {
+      :seam(message) => report_error(1, message)
       :bad_input(message) => report_error(2, message)
       :write_failed(message) => report_error(3, message)
     }

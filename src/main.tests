@@ -15,8 +15,10 @@ fn refusal(exit_code: u8, message: Str) -> CommandResult {
 
 test "saves the picture and its index in a new folder" with scenarios {
   with_tool(() => {
-    expect run_command("flat art/out --padding 0")
-      == CommandResult { stdout: "saved 2 levels in an atlas of 2 by 3 pixels\n" }
+    expect run_command("flat art/out --padding 0") == CommandResult {
+      stdout: "checked 2 levels, and found no seams\nsaved an atlas of 2 by 3 pixels\n",
+    }
+
     expect read_file("art/out/atlas.ppm") == "P6\n2 3\n255\n{"ABC".repeat(5)}\0\0\0"
     expect read_file("art/out/atlas.txt") == """
       # atlas WIDTH HEIGHT PADDING

@@ -2,8 +2,9 @@
 import cli
 import io
 import system
-import ./atlas { Atlas, Padding }
+import ./atlas { Padding }
 import ./builder
+import ./output
 import ./textures
 
 // Renders seamless textures, and saves all their mip levels in FOLDER as atlas.ppm and atlas.txt.
@@ -21,23 +22,23 @@ Options is cli.Cli {
 // The ways that a run can fail. Each one holds the message for the user.
 type Failure = seam(Text) | bad_input(Text) | write_failed(Text)
 
-fn picture_path(folder: Path) -> Path { "{folder}/atlas.ppm" }
-fn index_path(folder: Path) -> Path { "{folder}/atlas.txt" }
-
-fn save(packed: Atlas, folder: Path) {
-  io.make_folders(folder)
-  io.save_with(picture_path(folder), add => packed.write_ppm(add))
-  io.save(index_path(folder), packed.index())
-}
-
 fn run(options: Options) {
-  text = io.read_text(options.list.path()) catch e { fail Failure.bad_input("{e}") }
+  (list_file, folder) = (options.list.path(), options.folder.path())
+  text = io.read_text(list_file) catch e { fail Failure.bad_input("{e}") }
   list = textures.parse_list(text) catch e { fail Failure.bad_input(e.message()) }
+  is_in_the_way = output.would_replace(folder, list_file) catch e {
+    fail Failure.write_failed("{e}")
+  }
+
+  if is_in_the_way {
+    fail Failure.bad_input("the atlas would replace the list of textures")
+  }
+
   packed = builder.build(list, options.padding) catch e {
     fail Failure.seam("'{e.name}' has a seam at level {e.level}, so nothing was saved")
   }
 
-  save(packed, options.folder.path()) catch e { fail Failure.write_failed("{e}") }
+  output.save(packed, folder) catch e { fail Failure.write_failed("{e}") }
   Console.print("checked {packed.entries.size.with_noun("level", "levels")}, and found no seams")
   Console.print("saved an atlas of {packed.width} by {packed.height} pixels")
 }

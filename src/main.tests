@@ -1,5 +1,7 @@
 // These tests run the real main on a simulated machine.
-import server/scenarios { CommandResult, read_file, read_file_bytes, run_command, write_file }
+import server/scenarios {
+  CommandResult, check_concurrent, read_file, read_file_bytes, run_command, write_file,
+}
 
 // The textures are flat, so that a test can say what every byte has to be.
 const lists: [(Str, [u8])] = [
@@ -55,4 +57,17 @@ test "a folder that can't be made is reported" with scenarios {
   with_tool(() => {
     expect run_command("flat other") == refusal(3, "\"other\": it isn't a folder")
   })
+}
+
+test "the list is never overwritten" with scenarios {
+  name = each("atlas.txt", "atlas.ppm")
+  with_tool(() => {
+    write_file(name, "a moss 2 1 red blue")
+    expect run_command("{name} .") == refusal(2, "the atlas would replace the list of textures")
+    expect read_file(name) == "a moss 2 1 red blue"
+  })
+}
+
+test "two runs into one folder act as if one ran after the other" with scenarios {
+  with_tool(() => check_concurrent("flat out", "other out"))
 }

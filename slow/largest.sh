@@ -1,0 +1,18 @@
+#!/bin/sh
+# Runs the largest tile, with the largest period, and the widest padding through $PROGRAM.
+# It takes about two minutes, 8 GB of memory and 4 GB of disk.
+set -eu
+
+folder=$(mktemp -d)
+trap 'rm -r "$folder"' EXIT
+
+# Builds a list of one line, and checks that the picture is as large as the index says.
+build() {
+  echo "$1" > "$folder/list"
+  "$PROGRAM" "$folder/list" "$folder" --padding "$2"
+  set -- $(grep '^atlas ' "$folder/atlas.txt")
+  [ "$(tail -n +4 "$folder/atlas.ppm" | wc -c)" -eq $((3 * $2 * $3)) ]
+}
+
+build 'beach sand 16384 16384 black white' 2
+build 'dot clouds 1 1 black white' 16384

@@ -40,11 +40,13 @@ spec fn are_apart(a: Entry, b: Entry, gap: Int) -> Bool {
     or b.y + b.size + gap <= a.y
 }
 
-// The tile is where the entry says, and goes on repeating through the padding around it.
+// The tile is where the entry says, and goes on repeating through the padding around it. This
+// doesn't call `Tile.at`, so that a slip there would break the claim.
 spec fn shows(rows: [List<Pixel>], entry: Entry, tile: Tile<Pixel>, padding: Int) -> Bool {
   every y in entry.y - padding..entry.y + entry.size + padding {
     every x in entry.x - padding..entry.x + entry.size + padding {
-      rows[y][x] == tile.at(x - entry.x, y - entry.y)
+      rows[y][x]
+        == tile.rows[(y - entry.y).floor_mod(tile.size)][(x - entry.x).floor_mod(tile.size)]
     }
   }
 }

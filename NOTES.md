@@ -20,3 +20,16 @@
 4. No two levels overlap in the atlas, counting their padding, and none sticks out of it.
 5. A level's padding is copied from its opposite edge.
 6. The index says where each level really is in the atlas that's beside it.
+
+## Other rules that a user would notice
+- The same list and padding always give the same files. A texture's look doesn't depend on its name,
+  or on the other textures.
+- Mip levels are averaged in linear light, and the PPM is in sRGB. So a game should load it as sRGB.
+- The atlas is only as large as its contents need, so its sides needn't be powers of two. Its size
+  has no limit but memory, and may be more than a graphics card takes. Unused pixels are black.
+- Padding that's wider than a level goes on repeating that level.
+- The index is sorted by name, and then by level.
+- In the list, a comment takes a whole line, since a color also begins with #.
+- A list with no textures is refused, and so is one that the atlas's files would replace.
+- A save that's cut short leaves a whole picture, old or new, but may leave no index.
+- Two runs into one folder take turns to save.

@@ -20,10 +20,12 @@
 4. No two levels overlap in the atlas, counting their padding, and none sticks out of it.
 5. A level's padding is copied from its opposite edge.
 6. The index says where each level really is in the atlas that's beside it.
+7. A texture's look depends only on its kind, size, period, colors and seed, and stays the same from
+   one version of the builder to the next, since games ship it.
 
 ## Other rules that a user would notice
 - The same list and padding always give the same files. A texture's look doesn't depend on its name,
-  or on the other textures.
+  on the other textures or on the padding.
 - Mip levels are averaged in linear light, and the PPM is in sRGB. So a game should load it as sRGB.
 - The atlas is only as large as its contents need, so its sides needn't be powers of two. Its size
   has no limit but memory, and may be more than a graphics card takes. Unused pixels are black.

@@ -1,3 +1,5 @@
+import crc
+import ./light { Pixel }
 import ./textures { Kind, Ramp }
 
 test "every level of every texture is in the atlas once" {
@@ -20,4 +22,46 @@ test "a tile that's cut from a larger one is refused" {
   larger = Texture { ..texture, size: 32, period: 4 }
   corner = tiles.filled_by(16, (x, y) => patterns.color_at(larger, x, y))
   expect checked_sprites(texture, corner) fails SeamFound { name: "rock", level: 0 }
+}
+
+// Cuts one texture out of an atlas: the rows of each of its levels, from the largest down.
+fn cut_out(packed: Atlas, name: Str) -> List<Pixel> {
+  entries = packed.entries.filter(entry => entry.name == name).sorted_by(entry => entry.level)
+  var pixels = List<Pixel>()
+  for entry in entries {
+    for row in packed.rows[entry.y..entry.y + entry.size] {
+      pixels.extend(row[entry.x..entry.x + entry.size])
+    }
+  }
+
+  pixels
+}
+
+fn checksum_of_look(description: Str) -> u32 {
+  pixels = cut_out(build(textures.parse_list("a {description}"), 2), "a")
+  crc.crc32(0, pixels.flat_map(pixel => [pixel.red, pixel.green, pixel.blue]))
+}
+
+// Games ship these pixels. If a checksum changes, so do their textures, so don't just update it.
+test checksum_of_look {
+  "stone 64 3 #102030 #a09060 #f0fff0"            => 0xa7daa6a9
+  "stone 32 5 black white seed=7"                 => 0xe55950ce
+  "stone 8 8 red blue seed=18446744073709551615"  => 0x221dd55e
+  "moss 64 3 #102030 #a09060 #f0fff0"             => 0x131c93a6
+  "moss 32 5 black white seed=7"                  => 0xcfafdbe8
+  "moss 8 8 red blue seed=18446744073709551615"   => 0x4d2dfe4d
+  "sand 64 3 #102030 #a09060 #f0fff0"             => 0xe121b52a
+  "sand 32 5 black white seed=7"                  => 0x876faeac
+  "sand 8 8 red blue seed=18446744073709551615"   => 0xd4c0df94
+  "clouds 64 3 #102030 #a09060 #f0fff0"           => 0xdbf3f369
+  "clouds 32 5 black white seed=7"                => 0x3ba636b7
+  "clouds 8 8 red blue seed=18446744073709551615" => 0x63ccaee0
+}
+
+test "a look doesn't depend on the name, the other textures or the padding" {
+  (kind, name, padding) = (each(Kind.all), each("b", "a-longer-name", "été"), each(0, 3))
+  description = "{kind.name} 8 2 navy tan seed=5"
+  alone = build(textures.parse_list("a {description}"), 2)
+  list = textures.parse_list("x moss 16 3 red blue\n{name} {description}\ny sand 8 1 red blue")
+  expect cut_out(build(list, padding), name) == cut_out(alone, "a")
 }

@@ -8,6 +8,9 @@ import ./tiles { Tile }
 
 pub fn render(texture: Texture) -> Tile<Rgb> {
   claim result.size == texture.size
+  claim every y in 0..result.size {
+    every x in 0..result.size { identical(result.rows[y][x], color_at(texture, x, y)) }
+  }
 
   tiles.filled_by(texture.size, (x, y) => color_at(texture, x, y))
 }
@@ -25,6 +28,11 @@ pub fn color_at(texture: Texture, x: Int, y: Int) -> Rgb {
   }
 
   blend(texture.ramp, shade)
+}
+
+// Renaming a texture never redraws it.
+pub proof fn name_is_ignored(texture: Texture, name: Text, x: Int, y: Int) {
+  claim identical(color_at(Texture { ..texture, name }, x, y), color_at(texture, x, y))
 }
 
 // A position in cells, so that a tile is `period` wide.

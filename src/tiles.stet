@@ -25,6 +25,9 @@ pub type Tile<T> { pub readonly size: TileSize, pub readonly rows: List<List<T>>
 // Makes a tile from the pixel for each x and y.
 pub fn filled_by<T>(size: TileSize, pixel: pure fn(Int, Int) -> T) -> Tile<T> {
   claim result.size == size
+  claim every y in 0..size {
+    every x in 0..size { identical(result.rows[y][x], pixel(x, y)) }
+  }
 
   Tile { size, rows: parallel.filled_by(size, y => List.filled_by(size, x => pixel(x, y))) }
 }

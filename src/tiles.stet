@@ -33,4 +33,13 @@ pub fn filled_by<T>(size: TileSize, pixel: pure fn(Int, Int) -> T) -> Tile<T> {
 }
 
 // Returns the pixel at any point of the surface that copies of the tile cover.
-pub fn Tile.at<T: Copy>(self, x: Int, y: Int) -> T { @rows[wrap(y, @size)][wrap(x, @size)] }
+pub fn Tile.at<T: Copy>(self, x: Int, y: Int) -> T {
+  claim identical(result, @repeated(x, y))
+
+  @rows[wrap(y, @size)][wrap(x, @size)]
+}
+
+// That surface, for claims. This doesn't call `at` or `wrap`, so that a slip there breaks a proof.
+pub spec fn Tile.repeated<T>(self, x: Int, y: Int) -> T {
+  @rows[y.floor_mod(@size)][x.floor_mod(@size)]
+}

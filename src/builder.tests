@@ -21,7 +21,19 @@ test "a tile that's cut from a larger one is refused" {
   texture = textures.parse_list("rock {kind.name} 16 2 black white")[0]
   larger = Texture { ..texture, size: 32, period: 4 }
   corner = tiles.filled_by(16, (x, y) => patterns.color_at(larger, x, y))
-  expect checked_sprites(texture, corner) fails SeamFound { name: "rock", level: 0 }
+  expect checked_sprites(texture, mips.chain(corner)) fails SeamFound { name: "rock", level: 0 }
+}
+
+test "a seam at any one level is refused, and the level is named" {
+  texture = textures.parse_list("rock stone 16 2 black white")[0]
+  var levels = mips.chain(patterns.render(texture))
+  level = each(0..5)
+  right = levels[level]
+  levels[level] = tiles.filled_by(right.size, (x, y) => {
+    if x == 0 { right.at(x, y) / 2 } else { right.at(x, y) }
+  })
+
+  expect checked_sprites(texture, levels) fails SeamFound { name: "rock", level }
 }
 
 // Cuts one texture out of an atlas: the rows of each of its levels, from the largest down.

@@ -12,6 +12,14 @@ pub fn find(
   pattern: fn(Int, Int) -> Rgb,
   halve: fn(Tile<Rgb>) -> Tile<Rgb>,
 ) -> Int? {
+  // No level is skipped.
+  claim if result is none { continues(levels[0]) returned true }
+  claim if result is none {
+    every level in 1..levels.size {
+      ignores_edges(levels[level - 1], levels[level]) returned true
+    }
+  }
+
   if not continues(levels[0], pattern) { return 0 }
   for level in 1..levels.size {
     if not ignores_edges(levels[level - 1], levels[level], halve) { return level }

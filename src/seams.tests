@@ -61,3 +61,21 @@ test "one wrong channel of one pixel is found at any level" {
 
   expect find(levels, sawtooth, mips.halve) == wrong
 }
+
+test "a wrong pixel is found anywhere in a smaller level" {
+  wrong = each(1..4)
+  var levels = levels_of(sawtooth)
+  right = levels[wrong]
+  place = (each(0..right.size), each(0..right.size))
+  levels[wrong] = tiles.filled_by(right.size, (x, y) => {
+    if (x, y) == place { gray(255) } else { right.at(x, y) }
+  })
+
+  expect find(levels, sawtooth, mips.halve) == wrong
+}
+
+test "every pixel just outside the tile is compared, even at the corners" {
+  (along, outside) = (each(-1..9), each(-1, 8))
+  place = each((along, outside), (outside, along))
+  expect find_in((x, y) => if (x, y) == place { gray(255) } else { sawtooth(x, y) }) == 0
+}

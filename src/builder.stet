@@ -1,5 +1,5 @@
 // Turns a list of textures into an atlas.
-import ./atlas { Atlas, Padding, Sprite }
+import ./atlas { Atlas, Entry, Padding, Sprite }
 import ./light { Rgb }
 import ./mips
 import ./patterns
@@ -10,13 +10,45 @@ import ./tiles { Tile }
 pub data SeamFound { name: Text, level: Int }
 
 pub fn build(list: [Texture], padding: Padding) -> Atlas {
+  claim if succeeds { result.padding == padding }
+
+  // Every level of every texture passed the seam check, and is in the picture where an entry says.
+  claim if succeeds {
+    every texture in list { checked_sprites(texture, levels_of(texture)) returned _ }
+  }
+
+  claim if succeeds {
+    every texture in list {
+      every level, tile in levels_of(texture) {
+        any entry in result.entries { holds(result, entry, texture.name, level, tile) }
+      }
+    }
+  }
+
+  // There are no other entries.
+  claim if succeeds {
+    result.entries.size == list.sum(texture => levels_of(texture).size)
+  }
+
   var sprites = List<Sprite>()
-  for texture in list {
-    sprites.append(checked_sprites(texture, mips.chain(patterns.render(texture))))
+  for at, texture in list {
+    invariant every done in list[..at] {
+      every level, tile in levels_of(done) {
+        any sprite in sprites { is_sprite_of(sprite, done.name, level, tile) }
+      }
+    }
+
+    sprites.append(checked_sprites(texture, levels_of(texture)))
   }
 
   sprites.sort_by(sprite => -sprite.tile.size)
   Atlas(sprites, padding)
+}
+
+fn levels_of(texture: Texture) -> List<Tile<Rgb>> {
+  claim identical(result, mips.chain(patterns.render(texture)))
+
+  mips.chain(patterns.render(texture))
 }
 
 // Returns every level of a rendered texture, or fails if one has a seam.
@@ -52,5 +84,16 @@ spec fn is_sprite_of(sprite: Sprite, name: Text, level: Int, tile: Tile<Rgb>) ->
     and sprite.tile.size == tile.size
     and every y in 0..tile.size {
       every x in 0..tile.size { sprite.tile.rows[y][x] == tile.rows[y][x].pixel() }
+    }
+}
+
+spec fn holds(packed: Atlas, entry: Entry, name: Text, level: Int, tile: Tile<Rgb>) -> Bool {
+  entry.name == name
+    and entry.level == level
+    and entry.size == tile.size
+    and every y in entry.y - packed.padding..entry.y + entry.size + packed.padding {
+      every x in entry.x - packed.padding..entry.x + entry.size + packed.padding {
+        packed.rows[y][x] == tile.repeated(x - entry.x, y - entry.y).pixel()
+      }
     }
 }

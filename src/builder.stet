@@ -9,6 +9,10 @@ import ./tiles { Tile }
 
 pub data SeamFound { name: Text, level: Int }
 
+pub fn SeamFound.message(self) -> Text {
+  "'{@name}' has a seam at level {@level}, so nothing was saved"
+}
+
 pub fn build(list: [Texture], padding: Padding) -> Atlas {
   claim if succeeds { result.padding == padding }
 

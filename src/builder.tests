@@ -36,6 +36,9 @@ test "a seam at any one level is refused, and the level is named" {
   expect checked_sprites(texture, levels) fails SeamFound { name: "rock", level }
 }
 
+expect SeamFound { name: "rock", level: 3 }.message()
+  == "'rock' has a seam at level 3, so nothing was saved"
+
 // Cuts one texture out of an atlas: the rows of each of its levels, from the largest down.
 fn cut_out(packed: Atlas, name: Str) -> List<Pixel> {
   entries = packed.entries.filter(entry => entry.name == name).sorted_by(entry => entry.level)

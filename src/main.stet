@@ -7,6 +7,13 @@ import ./builder
 import ./output
 import ./textures
 
+// The only thing that's ever saved is an atlas that was built, and so checked, in this run.
+claim before output.save(packed, _) {
+  any builder.build returned built { identical(packed, built) }
+}
+
+claim never uses files except [files.read, output.save]
+
 // Renders seamless textures, and saves all their mip levels in FOLDER as atlas.ppm and atlas.txt.
 // Each line of LIST is: NAME KIND SIZE PERIOD COLOR COLOR... [seed=N]
 data Options {
@@ -23,6 +30,13 @@ Options is cli.Cli {
 type Failure = seam(Text) | bad_input(Text) | write_failed(Text)
 
 fn run(options: Options) {
+  // The atlas is built from the whole list, with the padding that was asked for.
+  claim before builder.build(list, padding) {
+    padding == options.padding and any textures.parse_list returned parsed { list == parsed }
+  }
+
+  claim before output.save(_, folder) { output.would_replace(folder) returned false }
+
   (list_file, folder) = (options.list.path(), options.folder.path())
   text = io.read_text(list_file) catch e { fail Failure.bad_input("{e}") }
   list = textures.parse_list(text) catch e { fail Failure.bad_input(e.message()) }
@@ -34,10 +48,7 @@ fn run(options: Options) {
     fail Failure.bad_input("the atlas would replace the list of textures")
   }
 
-  packed = builder.build(list, options.padding) catch e {
-    fail Failure.seam("'{e.name}' has a seam at level {e.level}, so nothing was saved")
-  }
-
+  packed = builder.build(list, options.padding) catch e { fail Failure.seam(e.message()) }
   output.save(packed, folder) catch e { fail Failure.write_failed("{e}") }
   Console.print("checked {packed.entries.size.with_noun("level", "levels")}, and found no seams")
   Console.print("saved an atlas of {packed.width} by {packed.height} pixels")
@@ -49,6 +60,12 @@ fn report_error(exit_code: u8, message: Str) -> u8 {
 }
 
 fn main() -> u8 {
+  claim if builder.build failed _ { result == 1 and output.save never called }
+  claim if result == 1 { builder.build failed _ }
+  claim if textures.parse_list failed _ { result == 2 and output.save never called }
+  claim if output.save failed _ { result == 3 }
+  claim if cli.read<Options> returned _ { (result == 0) == output.save returned _ }
+
   options = cli.read<Options>("atlas") catch e { return cli.report(e) }
   run(options) catch failure {
     return match failure {

@@ -41,6 +41,12 @@ test "the padding is 2 unless it's given, and can't be negative" with scenarios 
   })
 }
 
+test "the padding can't be more than 16,384" with scenarios {
+  with_tool(() => {
+    expect run_command("flat out --padding 16385").exit_code == 2
+  })
+}
+
 test "a list that's missing or wrong saves nothing" with scenarios {
   with_tool(() => {
     expect run_command("x out") == refusal(2, "\"x\": no such file or folder")
@@ -65,6 +71,16 @@ test "the list is never overwritten" with scenarios {
     write_file(name, "a moss 2 1 red blue")
     expect run_command("{name} .") == refusal(2, "the atlas would replace the list of textures")
     expect read_file(name) == "a moss 2 1 red blue"
+  })
+}
+
+test "an index that can't be replaced is reported, and the old picture stays" with scenarios {
+  with_tool(() => {
+    write_file("out/atlas.ppm", "old")
+    write_file("out/atlas.txt/in-the-way", "")
+    result = run_command("flat out")
+    expect (result.exit_code, result.stdout) == (3, "")
+    expect read_file("out/atlas.ppm") == "old"
   })
 }
 

@@ -58,8 +58,19 @@ pub fn ListError.message(self) -> Text {
 
 // Skips blank lines, and those that begin with #.
 pub fn parse_list(text: Str) -> List<Texture> {
+  claim if succeeds { result.size > 0 }
+
+  // A game finds a texture in the index by its name.
+  claim if succeeds {
+    every i in 0..result.size {
+      every j in 0..i { result[i].name != result[j].name }
+    }
+  }
+
   var textures = List<Texture>(), names = Set<Text>()
   for index, line in text.trim_prefix("\u{feff}").lines() {
+    invariant every texture in textures { names.has(texture.name) }
+
     if line.is_blank() or line.trim_start().starts_with("#") { continue }
     texture = parse_texture(line) catch mistake { fail ListError.bad_line(index + 1, mistake) }
     if names.has(texture.name) {

@@ -23,6 +23,33 @@ test "a list may have comments, blank lines, tabs, CR LF and a byte-order mark" 
     ]
 }
 
+type Halvings = Int where 0 <= it <= 14
+data Choice { kind: Kind, halvings: Halvings, cells: u16, ramp: Ramp, seed: u64 }
+
+fn line_for(texture: Texture) -> Text {
+  hex_colors =
+    texture.ramp.map(color => "#{color.red.hex(2)}{color.green.hex(2)}{color.blue.hex(2)}")
+  "{texture.name} {texture.kind.name} {texture.size} {texture.period} {hex_colors.join(" ")} seed={texture.seed}"
+}
+
+test "any textures that are written as a list are read back" (first: Choice, rest: List<Choice>) {
+  var list = List<Texture>()
+  for index, choice in [first] + rest {
+    size = 1 << choice.halvings
+    period = 1 + Int(choice.cells) % size
+    list.push(Texture {
+      name: "Tile-{index}",
+      kind: choice.kind,
+      size,
+      period,
+      ramp: choice.ramp,
+      seed: choice.seed,
+    })
+  }
+
+  expect parse_list(list.map(line_for).join("\n")) == list
+}
+
 test "a size is a power of two" {
   size = each("0", "-8", "96", "32768", "8.0", "99999999999999999999")
   expect mistake_in("a clouds {size} 1 red blue") == :bad_size(size)
@@ -46,6 +73,22 @@ test "each other mistake in a line is named" {
   expect mistake_in("a clouds 8 2") == :too_few_colors
   expect mistake_in("a clouds 8 2 red seed=1") == :too_few_colors
   expect mistake_in("a clouds 8 2 red blue seed=-1") == :bad_seed("-1")
+}
+
+fn message_for(text: Str) -> Text? {
+  _ = parse_list(text) catch e { return e.message() }
+  none
+}
+
+test message_for {
+  "a clouds 8"                                   => "line 1: expected NAME KIND SIZE PERIOD COLOR COLOR..."
+  "a\u{1b}b clouds 8 2 red blue"                 => "line 1: the name has a character that can't be printed"
+  "# sky\n\na lava 8 2 red blue"                 => "line 3: 'lava' isn't one of the kinds: stone, moss, sand, clouds"
+  "a clouds 8 9 red blue"                        => "line 1: the period '9' isn't a whole number from 1 to the tile's size"
+  "a clouds 8 2 red #12"                         => "line 1: '#12' isn't an opaque color, such as #8d8779 or tan"
+  "a clouds 8 2 red"                             => "line 1: a texture needs at least two colors"
+  "a sand 1 1 red tan\na moss 1 1 red tan"       => "line 2: there's already a texture named 'a'"
+  "a sand 1 1 red tan seed=18446744073709551616" => "line 1: the seed '18446744073709551616' isn't a whole number from 0 to 18446744073709551615"
 }
 
 test "a list needs a texture, and a different name for each" {

@@ -23,6 +23,32 @@ test "a pattern repeats with its tile" (kind: Kind, period: Period, seed: u64, x
   }
 }
 
+type Halvings = Int where 0 <= it <= 14
+
+// Rounding grows with the period. It mustn't make the seam check refuse a tile that's too large for
+// a test to render.
+test "a pattern meets itself at any size" (
+  kind: Kind,
+  halvings: Halvings,
+  cells: u16,
+  seed: u64,
+  step: u16,
+) {
+  size = 1 << halvings
+  fewest = 1 + Int(cells) % size
+  along = Int(step) % size
+  for period in [fewest, size + 1 - fewest] {
+    texture = gray_texture(kind, size, period, seed)
+    for outside in [-1, size] {
+      opposite = outside.floor_mod(size)
+      expect (color_at(texture, along, outside) - color_at(texture, along, opposite)).red.abs()
+        < 0.000001
+      expect (color_at(texture, outside, along) - color_at(texture, opposite, along)).red.abs()
+        < 0.000001
+    }
+  }
+}
+
 test "each kind uses much of its ramp, and changes with the seed" {
   kind = each(Kind.all)
   tile = render(gray_texture(kind, 64, 4, 0))

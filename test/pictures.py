@@ -3,6 +3,7 @@
 import itertools
 import os
 import subprocess
+import zlib
 
 KINDS = ["stone", "moss", "sand", "clouds"]
 
@@ -24,6 +25,7 @@ def build(textures, padding):
     assert header == ["atlas", str(width), str(height), str(padding)]
     places = {(name, int(level)): tuple(map(int, rest)) for _, name, level, *rest in lines}
     assert len(places) == len(lines)
+    assert list(places) == sorted(places), "the index isn't in order"
     return width, height, pixels, places
 
 
@@ -62,6 +64,9 @@ def check(textures, padding):
             taken.add((left + x, top + y))
             assert pixel(place, x, y) == pixel(place, x % size, y % size), f"{key}: wrong padding"
 
+    for y, x in itertools.product(range(height), range(width)):
+        assert (x, y) in taken or pixel((0, 0), x, y) == bytes(3), "an unused pixel isn't black"
+
     # Both levels were rounded to bytes, each by up to half a step.
     box = {-1: 1 / 6, 0: 2 / 6, 1: 2 / 6, 2: 1 / 6}
     for (name, level), place in places.items():
@@ -88,6 +93,20 @@ def check(textures, padding):
             ]
             assert edge <= 1.25 * max(inside), f"{key} has a visible seam"
 
+
+def checksum_of_look(kind):
+    width, _, pixels, places = build({"a": (kind, 1024, 6)}, 2)
+    return zlib.crc32(b"".join(
+        pixels[3 * (y * width + left):3 * (y * width + left + size)]
+        for left, top, size in places.values()
+        for y in range(top, top + size)
+    ))
+
+
+# Games ship these pixels. They have finer detail than those that src/builder.tests holds, and come
+# from the optimized program on all its threads. If a checksum changes, don't just update it.
+looks = {kind: checksum_of_look(kind) for kind in KINDS}
+assert looks == {"stone": 0x15240651, "moss": 0x6c9136c1, "sand": 0x7e8122e9, "clouds": 0x6fcd9057}
 
 check({kind: (kind, 256, 3) for kind in KINDS}, 2)
 mixed = {

@@ -23,6 +23,19 @@ expect_exit 0 "$PROGRAM" list art/built
 expect_text art/built/atlas.ppm P6
 expect_text art/built/atlas.txt 'tile sky 0 2 2 16'
 
+# The same list gives the same files, even where sizes tie in the packing.
+seq 50 | sed 's/.*/patch-& stone 32 3 black white seed=&/' > patches
+expect_exit 0 "$PROGRAM" patches first
+expect_exit 0 "$PROGRAM" patches second
+cmp first/atlas.ppm second/atlas.ppm
+cmp first/atlas.txt second/atlas.txt
+
+# The list is safe even when it's reached by a link.
+cp list first/atlas.txt
+ln -s first/atlas.txt link
+expect_exit 2 "$PROGRAM" link first
+cmp list first/atlas.txt
+
 expect_exit 2 "$PROGRAM" missing art/built
 expect_text err 'no such file or folder'
 

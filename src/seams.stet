@@ -30,7 +30,11 @@ pub fn find(
 
 // Just beyond each edge, the pattern has to be what the next copy of the tile shows there.
 fn continues(tile: Tile<Rgb>, pattern: fn(Int, Int) -> Rgb) -> Bool {
-  for along in -1..=tile.size {
+  claim result == every along in -1..=tile.size { continues_at(tile, pattern, along) }
+
+  for along in -1..tile.size + 1 {
+    invariant every done in -1..along { continues_at(tile, pattern, done) }
+
     for (x, y) in [(along, -1), (along, tile.size), (-1, along), (tile.size, along)] {
       if not looks_same(pattern(x, y), tile.at(x, y)) { return false }
     }
@@ -39,11 +43,30 @@ fn continues(tile: Tile<Rgb>, pattern: fn(Int, Int) -> Rgb) -> Bool {
   true
 }
 
+spec fn continues_at(tile: Tile<Rgb>, pattern: fn(Int, Int) -> Rgb, along: Int) -> Bool {
+  looks_same(pattern(along, -1), tile.repeated(along, -1))
+    and looks_same(pattern(along, tile.size), tile.repeated(along, tile.size))
+    and looks_same(pattern(-1, along), tile.repeated(-1, along))
+    and looks_same(pattern(tile.size, along), tile.repeated(tile.size, along))
+}
+
 // Rolls the level above so that its edges cross in the middle, where no filter has to wrap, and
 // halves it again. If the filter wraps properly, that gives the same level, rolled half as far.
 fn ignores_edges(above: Tile<Rgb>, level: Tile<Rgb>, halve: fn(Tile<Rgb>) -> Tile<Rgb>) -> Bool {
+  claim if result { is_rolled(_, level) returned true }
+
   shift = level.size / 2
   again = halve(tiles.filled_by(above.size, (x, y) => above.at(x + 2 * shift, y + 2 * shift)))
+  is_rolled(again, level, shift)
+}
+
+fn is_rolled(again: Tile<Rgb>, level: Tile<Rgb>, shift: Int) -> Bool {
+  claim result == every y in 0..again.size {
+    every x in 0..again.size {
+      looks_same(again.rows[y][x], level.repeated(x + shift, y + shift))
+    }
+  }
+
   for y, row in again.rows {
     for x, color in row {
       if not looks_same(color, level.at(x + shift, y + shift)) { return false }

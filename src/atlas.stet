@@ -128,20 +128,51 @@ spec fn covers(entry: Entry, padding: Int, x: Int, y: Int) -> Bool {
 // Passes the picture to `add` as a binary PPM, a piece at a time.
 pub fn Atlas.write_ppm<E>(self, add: fn([u8]) fails E) {
   add("P6\n{@width} {@height}\n255\n")
-  var bytes = List<u8>()
-  for row in @rows {
-    bytes.clear()
-    for pixel in row { bytes.extend([pixel.red, pixel.green, pixel.blue]) }
-    add(bytes)
-  }
+  for row in @rows { add(bytes_of(row)) }
 }
 
+fn bytes_of(row: [Pixel]) -> List<u8> {
+  claim result.size == 3 * row.size
+  claim every x, pixel in row {
+    result[3 * x] == pixel.red
+      and result[3 * x + 1] == pixel.green
+      and result[3 * x + 2] == pixel.blue
+  }
+
+  var bytes = List<u8>()
+  for pixel in row { bytes.extend([pixel.red, pixel.green, pixel.blue]) }
+  bytes
+}
+
+// Returns the text of atlas.txt, which has one line for each entry.
 pub fn Atlas.index(self) -> Text {
+  claim result.bytes == heading(self) + lines_for(in_index_order(@entries))
+
   var text = "# atlas WIDTH HEIGHT PADDING\natlas {@width} {@height} {@padding}\n"
   text.add("# tile NAME LEVEL X Y SIZE\n")
-  for entry in @entries.sorted_by(entry => (entry.name[..], entry.level)) {
+  sorted = in_index_order(@entries)
+  for at, entry in sorted {
+    invariant text.bytes == heading(self) + lines_for(sorted[..at])
+
     text.add("tile {entry.name} {entry.level} {entry.x} {entry.y} {entry.size}\n")
   }
 
   text
+}
+
+fn in_index_order(entries: [Entry]) -> List<Entry> {
+  claim is_permutation(result, entries)
+
+  entries.sorted_by(entry => (entry.name[..], entry.level))
+}
+
+spec fn heading(packed: Atlas) -> [u8] {
+  "# atlas WIDTH HEIGHT PADDING\natlas {packed.width} {packed.height} {packed.padding}\n".bytes
+    + "# tile NAME LEVEL X Y SIZE\n".bytes
+}
+
+spec fn lines_for(entries: [Entry]) -> [u8] {
+  entries.flat_map(
+    entry => "tile {entry.name} {entry.level} {entry.x} {entry.y} {entry.size}\n".bytes
+  )
 }

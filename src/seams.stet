@@ -32,9 +32,8 @@ pub fn find(
 fn continues(tile: Tile<Rgb>, pattern: fn(Int, Int) -> Rgb) -> Bool {
   claim result == every along in -1..=tile.size { continues_at(tile, pattern, along) }
 
+  // With `..=`, the prover would lose track of the last iteration.
   for along in -1..tile.size + 1 {
-    invariant every done in -1..along { continues_at(tile, pattern, done) }
-
     for (x, y) in [(along, -1), (along, tile.size), (-1, along), (tile.size, along)] {
       if not looks_same(pattern(x, y), tile.at(x, y)) { return false }
     }

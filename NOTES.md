@@ -26,6 +26,8 @@
 ## Other rules that a user would notice
 - The same list and padding always give the same files. A texture's look doesn't depend on its name,
   on the other textures or on the padding.
+- Moss, sand and clouds ignore a seed's top four bits, so seeds that differ by a multiple of 2^60
+  look the same. Using those bits now would redraw the textures that have such a seed.
 - Mip levels are averaged in linear light, and the PPM is in sRGB. So a game should load it as sRGB.
 - The atlas is only as large as its contents need, so its sides needn't be powers of two. Its size
   has no limit but memory, and may be more than a graphics card takes. Unused pixels are black.

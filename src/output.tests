@@ -1,3 +1,4 @@
+import file_details
 import system { FakeDisk }
 import ./atlas { Sprite }
 import ./light { Pixel }
@@ -52,4 +53,14 @@ test "a picture that can't be replaced keeps its index" {
   Fs.denied = ["out/atlas.ppm"]
   expect save(atlas_of(4), "out") fails io.Error { reason: :denied, .. }
   expect has_index(atlas_of(2))
+}
+
+test "links to an older atlas don't leave its index beside a new picture" {
+  save(atlas_of(2), "out/v1")
+  file_details.make_symlink("v1/atlas.ppm", "out/atlas.ppm")
+  file_details.make_symlink("v1/atlas.txt", "out/atlas.txt")
+  save(atlas_of(4), "out") catch _ {}
+
+  is_new_picture = io.read("out/v1/atlas.ppm").starts_with("P6\n4 4\n")
+  expect io.read_text("out/v1/atlas.txt") == atlas_of(if is_new_picture { 4 } else { 2 }).index()
 }

@@ -64,3 +64,41 @@ test "links to an older atlas don't leave its index beside a new picture" {
   is_new_picture = io.read("out/v1/atlas.ppm").starts_with("P6\n4 4\n")
   expect io.read_text("out/v1/atlas.txt") == atlas_of(if is_new_picture { 4 } else { 2 }).index()
 }
+
+// What a save may find under the name of one of its two files.
+type Found = nothing | file | link_to_older | hard_link_to_older | link_to_other | broken_link
+
+fn leave(found: Found, name: Literal, other_name: Path) {
+  match found {
+    :nothing => {}
+    :file => io.copy_file("out/v1/{name}", "out/{name}")
+    :link_to_older => file_details.make_symlink("v1/{name}", "out/{name}")
+    :hard_link_to_older => file_details.make_hard_link("out/v1/{name}", "out/{name}")
+    :link_to_other => file_details.make_symlink(other_name, "out/{name}")
+    :broken_link => file_details.make_symlink("v1/gone-{name}", "out/{name}")
+  }
+}
+
+fn files_in(folder: Path) -> List<(Text, List<u8>)> {
+  io.list_names(folder).map(name => (name, io.read("{folder}/{name}")))
+}
+
+test "whatever is in the folder, a save changes no other atlas, and only a link can stop it" {
+  (picture, index) = (each(Found.all), each(Found.all))
+  save(atlas_of(2), "out/v1")
+  leave(picture, "atlas.ppm", "atlas.txt")
+  leave(index, "atlas.txt", "atlas.ppm")
+  older = files_in("out/v1")
+
+  var is_saved = true
+  save(atlas_of(4), "out") catch io.Error { reason: :link, .. } { is_saved = false }
+
+  expect files_in("out/v1") == older
+  if is_saved {
+    expect has_picture(atlas_of(4)) and has_index(atlas_of(4))
+  } else {
+    expect [picture, index].any(found => found is :link_to_older | :link_to_other | :broken_link)
+    if picture is :file | :hard_link_to_older { expect has_picture(atlas_of(2)) }
+    if index is :file | :hard_link_to_older { expect has_index(atlas_of(2)) }
+  }
+}

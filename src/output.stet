@@ -2,22 +2,23 @@
 import io
 import ./atlas { Atlas }
 
-fn picture_path(folder: Path) -> Path { "{folder}/atlas.ppm" }
-fn index_path(folder: Path) -> Path { "{folder}/atlas.txt" }
+const picture_name = "atlas.ppm"
+const index_name = "atlas.txt"
 
 pub fn would_replace(folder: Path, file: Path) -> Bool {
-  io.is_same_file(file, picture_path(folder)) or io.is_same_file(file, index_path(folder))
+  io.is_same_file(file, "{folder}/{picture_name}") or io.is_same_file(file, "{folder}/{index_name}")
 }
 
 // Two files can't be replaced in one step. So the old index goes just before the picture changes,
 // and the new one comes last. A save that's cut short may leave no index, but never a wrong one.
-pub fn save(packed: Atlas, folder: Path) {
-  io.make_folders(folder)
-  _lock = io.lock("{folder}/")
-  io.save_with(picture_path(folder), add => {
+pub fn save(packed: Atlas, path: Path) {
+  // A Folder follows no link, which could lead to a picture that has another index beside it.
+  folder = io.Folder.open_or_create(path)
+  _lock = folder.lock()
+  folder.save_with(picture_name, fill: add => {
     packed.write_ppm(add)
-    io.remove(index_path(folder))
+    folder.remove(index_name)
   })
 
-  io.save(index_path(folder), packed.index())
+  folder.save(index_name, packed.index())
 }

@@ -36,6 +36,13 @@ ln -s first/atlas.txt link
 expect_exit 2 "$PROGRAM" link first
 cmp list first/atlas.txt
 
+# The folder may be a link, but the picture in it may not.
+ln -s second linked
+expect_exit 0 "$PROGRAM" patches linked
+ln -s built/atlas.ppm art/atlas.ppm
+expect_exit 3 "$PROGRAM" patches art
+expect_text err 'symbolic link'
+
 expect_exit 2 "$PROGRAM" missing art/built
 expect_text err 'no such file or folder'
 

@@ -102,3 +102,12 @@ test "whatever is in the folder, a save changes no other atlas, and only a link 
     if index is :file | :hard_link_to_older { expect has_index(atlas_of(2)) }
   }
 }
+
+fn mode_of(path: Path) -> Int? { file_details.metadata(path, follow: false)?.mode }
+
+test "a private index stays private" {
+  save(atlas_of(2), "out")
+  file_details.chmod("out/atlas.txt", 0o600)
+  save(atlas_of(4), "out")
+  expect mode_of("out/atlas.txt") == 0o600
+}

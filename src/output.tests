@@ -111,3 +111,21 @@ test "a private index stays private" {
   save(atlas_of(4), "out")
   expect mode_of("out/atlas.txt") == 0o600
 }
+
+test "both files keep their permissions, and neither changes if one is read-only" {
+  modes = [0o600, 0o640, 0o664, 0o666, 0o400, 0o444]
+  (picture_mode, index_mode) = (each(modes), each(modes))
+  save(atlas_of(2), "out")
+  file_details.chmod("out/atlas.ppm", picture_mode)
+  file_details.chmod("out/atlas.txt", index_mode)
+
+  if (picture_mode & index_mode & 0o200) != 0 {
+    save(atlas_of(4), "out")
+    expect has_picture(atlas_of(4)) and has_index(atlas_of(4))
+  } else {
+    expect save(atlas_of(4), "out") fails io.Error { reason: :denied, .. }
+    expect has_picture(atlas_of(2)) and has_index(atlas_of(2))
+  }
+
+  expect mode_of("out/atlas.ppm") == picture_mode and mode_of("out/atlas.txt") == index_mode
+}

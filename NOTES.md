@@ -35,6 +35,7 @@
 - The index is sorted by name, and then by level.
 - In the list, a comment takes a whole line, since a color also begins with #.
 - A list with no textures is refused, and so is one that the atlas's files would replace.
-- A save is refused if atlas.ppm is a symbolic link. The folder itself may be one.
+- A save is refused if either file is read-only or a symbolic link. The folder itself may be a link.
+- Both files keep their permissions when they're replaced.
 - A save that's cut short leaves a whole picture, old or new, but may leave no index.
 - Two runs into one folder take turns to save.

@@ -15,10 +15,13 @@ pub fn save(packed: Atlas, path: Path) {
   // A Folder follows no link, which could lead to a picture that has another index beside it.
   folder = io.Folder.open_or_create(path)
   _lock = folder.lock()
-  folder.save_with(picture_name, fill: add => {
-    packed.write_ppm(add)
-    folder.remove(index_name)
-  })
 
-  folder.save(index_name, packed.index())
+  // The index's save begins first, while the old one is still there to take permissions from.
+  folder.save_with(index_name, fill: add_to_index => {
+    add_to_index(packed.index())
+    folder.save_with(picture_name, fill: add_to_picture => {
+      packed.write_ppm(add_to_picture)
+      folder.remove(index_name)
+    })
+  })
 }

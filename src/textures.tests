@@ -106,3 +106,18 @@ test "a damaged list is read or refused, and never panics" (position: u8, insert
     expect not e.message().is_empty()
   }
 }
+
+fn names_in(text: Str) -> List<Text> { parse_list(text).map(texture => texture.name) }
+
+test "a no-break space after a name isn't part of it" {
+  expect names_in("wall\u{a0} stone 8 2 red blue") == ["wall"]
+}
+
+test "lists that each begin with a byte-order mark can be joined" {
+  lists = ["wall stone 8 2 red blue\n", "#old moss 8 2 red blue\n", "sky clouds 8 2 red blue\n"]
+  expect names_in(lists.map(list => "\u{feff}{list}").join("")) == ["wall", "sky"]
+}
+
+test "a comment ends at a carriage return" {
+  expect names_in("wall stone 8 2 red blue\n# skies\rsky clouds 8 2 red blue\r") == ["wall", "sky"]
+}

@@ -26,6 +26,11 @@ test "a list may have comments, blank lines, tabs, CR LF and a byte-order mark" 
 type Halvings = Int where 0 <= it <= 14
 data Choice { kind: Kind, halvings: Halvings, cells: u16, ramp: Ramp, seed: u64 }
 
+fn Choice.texture(self, name: Str) -> Texture {
+  size = 1 << @halvings
+  Texture { name, kind: @kind, size, period: 1 + Int(@cells) % size, ramp: @ramp, seed: @seed }
+}
+
 fn line_for(texture: Texture) -> Text {
   hex_colors =
     texture.ramp.map(color => "#{color.red.hex(2)}{color.green.hex(2)}{color.blue.hex(2)}")
@@ -34,20 +39,62 @@ fn line_for(texture: Texture) -> Text {
 
 test "any textures that are written as a list are read back" (first: Choice, rest: List<Choice>) {
   var list = List<Texture>()
-  for index, choice in [first] + rest {
-    size = 1 << choice.halvings
-    period = 1 + Int(choice.cells) % size
-    list.push(Texture {
-      name: "Tile-{index}",
-      kind: choice.kind,
-      size,
-      period,
-      ramp: choice.ramp,
-      seed: choice.seed,
-    })
+  for index, choice in [first] + rest { list.push(choice.texture("Tile-{index}")) }
+  expect parse_list(list.map(line_for).join("\n")) == list
+}
+
+table Space   | text: Str {
+  plain       | " "
+  tab         | "\t"
+  no_break    | "\u{a0}"
+  thin        | "\u{2009}"
+  ideographic | "\u{3000}"
+}
+
+table Ending | text: Str {
+  lf         | "\n"
+  cr_lf      | "\r\n"
+  cr         | "\r"
+}
+
+type Role = texture | comment | blank
+
+// One line of a list, with all that an editor wouldn't show of it.
+data Line {
+  role: Role,
+  choice: Choice,
+  has_byte_order_mark: Bool,
+  margin: List<Space>,
+  gap: (Space, List<Space>),
+  ending: Ending,
+}
+
+fn Line.text(self, name: Str) -> Text {
+  mark = if @has_byte_order_mark { "\u{feff}" } else { "" }
+  margin = @margin.map(space => space.text).join("")
+  gap = ([@gap.0] + @gap.1).map(space => space.text).join("")
+  words = line_for(@choice.texture(name)).replace(" ", gap)
+  match @role {
+    :texture => "{mark}{margin}{words}{margin}{@ending.text}"
+    :comment => "{mark}{margin}#{words}{margin}{@ending.text}"
+    :blank => "{mark}{margin} {@ending.text}"
+  }
+}
+
+test "a list is read as it looks, and its lines are numbered as they look" (lines: List<Line>) {
+  var text = "", list = List<Texture>()
+  for index, line in lines {
+    text.add(line.text("été-{index}"))
+    if line.role is :texture { list.push(line.choice.texture("été-{index}")) }
   }
 
-  expect parse_list(list.map(line_for).join("\n")) == list
+  if list.is_empty() {
+    expect parse_list(text) fails :no_textures
+  } else {
+    expect parse_list(text) == list
+  }
+
+  expect message_for("{text}oops")?.starts_with("line {lines.size + 1}: ") == true
 }
 
 test "a size is a power of two" {

@@ -34,6 +34,8 @@
 - Padding that's wider than a level goes on repeating that level.
 - The index is sorted by name, and then by level.
 - In the list, a comment takes a whole line, since a color also begins with #.
+- In the list, any Unicode space separates words, a line ends with LF, CR LF or CR, and a byte-order
+  mark at the start of any line is ignored.
 - A list with no textures is refused, and so is one that the atlas's files would replace.
 - A save is refused if either file is read-only or a symbolic link. The folder itself may be a link.
 - Both files keep their permissions when they're replaced.

@@ -2,6 +2,7 @@
 //
 //     NAME KIND SIZE PERIOD COLOR COLOR... [seed=N]
 import colors
+import unicode
 import ./light { Pixel }
 import ./tiles { TileSize }
 
@@ -68,10 +69,10 @@ pub fn parse_list(text: Str) -> List<Texture> {
   }
 
   var textures = List<Texture>(), names = Set<Text>()
-  for index, line in text.trim_prefix("\u{feff}").lines() {
+  for index, line in lines_of(text) {
     invariant every texture in textures { names.has(texture.name) }
 
-    if line.is_blank() or line.trim_start().starts_with("#") { continue }
+    if line.is_empty() or line.starts_with("#") { continue }
     texture = parse_texture(line) catch mistake { fail ListError.bad_line(index + 1, mistake) }
     if names.has(texture.name) {
       fail ListError.bad_line(index + 1, :repeated_name(texture.name))
@@ -85,8 +86,15 @@ pub fn parse_list(text: Str) -> List<Texture> {
   textures
 }
 
+// Returns the lines that an editor shows, trimmed. A line may end with LF, CR LF or CR, and any of
+// them may begin with a byte-order mark, since lists can be joined.
+fn lines_of(text: Str) -> List<Text> {
+  with_lf = text.replace("\r\n", "\n").replace("\r", "\n")
+  with_lf.lines().map(line => copy unicode.trim(line.trim_prefix("\u{feff}")))
+}
+
 fn parse_texture(line: Str) -> Texture {
-  words = line.words().list()
+  words = unicode.words(line)
   [name, kind_word, size_word, period_word, ..] = words else fail Mistake.incomplete
   if name.char_list().any(c => c.is_unsafe_to_print()) { fail Mistake.unprintable_name }
   kind = Kind.from_name(kind_word) else fail Mistake.unknown_kind(kind_word)

@@ -79,3 +79,10 @@ test "every pixel just outside the tile is compared, even at the corners" {
   place = each((along, outside), (outside, along))
   expect find_in((x, y) => if (x, y) == place { gray(255) } else { sawtooth(x, y) }) == 0
 }
+
+// The steps between colors are smallest next to black.
+test "a seam of half a step is found, and rounding isn't taken for one" {
+  step = gray(1) - gray(0)
+  expect find_in((x, _) => if x > 7 { step / 2 } else { gray(0) }) == 0
+  expect find_in((x, _) => if x > 7 { step / 10 } else { gray(0) }) is none
+}

@@ -61,6 +61,9 @@ pub fn ListError.message(self) -> Text {
 pub fn parse_list(text: Str) -> List<Texture> {
   claim if succeeds { result.size > 0 }
 
+  // No other line is dropped, however long the list is.
+  claim if succeeds { result.size == lines_of(text).count(is_texture_line) }
+
   // A game finds a texture in the index by its name.
   claim if succeeds {
     every i in 0..result.size {
@@ -85,6 +88,8 @@ pub fn parse_list(text: Str) -> List<Texture> {
   if textures.is_empty() { fail ListError.no_textures }
   textures
 }
+
+spec fn is_texture_line(line: Text) -> Bool { line.size > 0 and not line.starts_with("#") }
 
 // Returns the lines that an editor shows, trimmed. A line may end with LF, CR LF or CR, and any of
 // them may begin with a byte-order mark, since lists can be joined.

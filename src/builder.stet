@@ -16,6 +16,9 @@ pub fn SeamFound.message(self) -> Text {
 pub fn build(list: [Texture], padding: Padding) -> Atlas {
   claim if succeeds { result.padding == padding }
 
+  // Nothing but the seam check can refuse a list.
+  claim if fails { checked_sprites failed _ }
+
   // Every level of every texture passed the seam check, and is in the picture where an entry says.
   claim if succeeds {
     every texture in list { checked_sprites(texture, levels_of(texture)) returned _ }

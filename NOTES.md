@@ -11,6 +11,15 @@
   power of two is refused, and not rounded.
 - **How large may a tile be?** The spec has no limit, but a tile is rendered in memory. A tile and
   its padding may each be up to 16,384 pixels, the largest texture that most graphics cards take.
+- **Should an atlas have a limit too?** It has none, so the builder saves one that no graphics card
+  takes without a warning, and `--padding 16384` needs 3 GB of memory for each level. It could refuse
+  a side over 16,384, but that would rule out the largest tile.
+- **Should every seed give its own pattern?** Moss, sand and clouds ignore a seed's top four bits,
+  so seeds that differ by a multiple of 2^60 look the same. Using those bits would redraw the
+  textures that have such a seed, against rule 7, and refusing them would break their lists.
+- **Are names that look alike the same name?** They're compared byte for byte, so `wall` with a
+  zero-width space is another name than `wall`, and so are the two ways to encode `é`. Invisible
+  characters could be refused, but Persian words and emoji need some of them.
 
 ## Rules that must always hold
 1. A texture repeats with no seam, at every mip level.
@@ -26,18 +35,18 @@
 ## Other rules that a user would notice
 - The same list and padding always give the same files. A texture's look doesn't depend on its name,
   on the other textures or on the padding.
-- Moss, sand and clouds ignore a seed's top four bits, so seeds that differ by a multiple of 2^60
-  look the same. Using those bits now would redraw the textures that have such a seed.
 - Mip levels are averaged in linear light, and the PPM is in sRGB. So a game should load it as sRGB.
-- The atlas is only as large as its contents need, so its sides needn't be powers of two. Its size
-  has no limit but memory, and may be more than a graphics card takes. Unused pixels are black.
+- The atlas is only as large as its contents need, so its sides needn't be powers of two. Unused
+  pixels are black.
 - Padding that's wider than a level goes on repeating that level.
 - The index is sorted by name, and then by level.
-- In the list, a comment takes a whole line, since a color also begins with #.
+- In the list, a comment takes a whole line, since a color also begins with #. After a texture's
+  colors, a word such as `#bad` or `#123` is one more color.
 - In the list, any Unicode space separates words, a line ends with LF, CR LF or CR, and a byte-order
   mark at the start of any line is ignored.
 - A list with no textures is refused, and so is one that the atlas's files would replace.
 - A save is refused if either file is read-only or a symbolic link. The folder itself may be a link.
 - Both files keep their permissions when they're replaced.
-- A save that's cut short leaves a whole picture, old or new, but may leave no index.
+- A save that's cut short leaves a whole picture, old or new, but may leave no index. The next
+  index is then a new file, with the usual permissions.
 - Two runs into one folder take turns to save.

@@ -11,9 +11,9 @@
   power of two is refused, and not rounded.
 - **How large may a tile be?** The spec has no limit, but a tile is rendered in memory. A tile and
   its padding may each be up to 16,384 pixels, the largest texture that most graphics cards take.
-- **Should an atlas have a limit too?** It has none, so the builder saves one that no graphics card
-  takes without a warning, and `--padding 16384` needs 3 GB of memory for each level. It could refuse
-  a side over 16,384, but that would rule out the largest tile.
+- **Should an atlas have a limit too?** It has none but memory, and there's no warning when it's too
+  large for a graphics card. `--padding 16384` needs 3 GB for each level. A side over 16,384 could
+  be refused, but that would rule out the largest tile.
 - **Should every seed give its own pattern?** Moss, sand and clouds ignore a seed's top four bits,
   so seeds that differ by a multiple of 2^60 look the same. Using those bits would redraw the
   textures that have such a seed, against rule 7, and refusing them would break their lists.
@@ -45,7 +45,8 @@
 - In the list, any Unicode space separates words, a line ends with LF, CR LF or CR, and a byte-order
   mark at the start of any line is ignored.
 - A list with no textures is refused, and so is one that the atlas's files would replace.
-- A save is refused if either file is read-only or a symbolic link. The folder itself may be a link.
+- A save is refused if either file is a symbolic link, or one that the user may not write. The
+  folder itself may be a link.
 - Both files keep their permissions when they're replaced.
 - A save that's cut short leaves a whole picture, old or new, but may leave no index. The next
   index is then a new file, with the usual permissions.

@@ -80,3 +80,10 @@ test "a look doesn't depend on the name, the other textures or the padding" {
   list = textures.parse_list("x moss 16 3 red blue\n{name} {description}\ny sand 8 1 red blue")
   expect cut_out(build(list, padding), name) == cut_out(alone, "a")
 }
+
+test "without a limit, groups change nothing" {
+  list =
+    "a moss 8 2 red blue{each("", " group=x")}\nb sand 4 2 red blue\nc stone 8 2 red tan group=x"
+  expect build(textures.parse_list(list), 2)
+    == build(textures.parse_list(list.replace("group=x", "")), 2)
+}

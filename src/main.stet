@@ -15,7 +15,7 @@ claim before output.save(packed, _) {
 claim never uses files except [files.read, output.save]
 
 // Renders seamless textures, and saves all their mip levels in FOLDER as atlas.ppm and atlas.txt.
-// Each line of LIST is: NAME KIND SIZE PERIOD COLOR COLOR... [seed=N]
+// Each line of LIST is: NAME KIND SIZE PERIOD COLOR COLOR... [seed=N] [group=NAME]
 data Options {
   list: cli.File,
   folder: cli.File,

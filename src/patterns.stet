@@ -35,6 +35,11 @@ pub proof fn name_is_ignored(texture: Texture, name: Text, x: Int, y: Int) {
   claim identical(color_at(Texture { ..texture, name }, x, y), color_at(texture, x, y))
 }
 
+// Nor does moving it to another group.
+pub proof fn group_is_ignored(texture: Texture, group: Text?, x: Int, y: Int) {
+  claim identical(color_at(Texture { ..texture, group }, x, y), color_at(texture, x, y))
+}
+
 // A position in cells, so that a tile is `period` wide.
 data Point { x: F64, y: F64 }
 

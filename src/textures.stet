@@ -1,6 +1,6 @@
 // The user's list of textures, which has a line for each:
 //
-//     NAME KIND SIZE PERIOD COLOR COLOR... [seed=N]
+//     NAME KIND SIZE PERIOD COLOR COLOR... [seed=N] [group=NAME]
 import colors
 import unicode
 import ./light { Pixel }
@@ -20,6 +20,7 @@ pub data Texture {
   period: Period,  // How many cells of noise fit across the tile.
   ramp: Ramp,
   seed: u64 = 0,
+  group: Text? = none,  // The textures of a group share a page.
 } where period <= size
 
 pub type Mistake =
@@ -32,6 +33,8 @@ pub type Mistake =
   | bad_color(Text)
   | too_few_colors
   | bad_seed(Text)
+  | empty_group
+  | two_groups
 
 pub type ListError = no_textures | bad_line(number: Int, Mistake)
 
@@ -47,6 +50,8 @@ fn Mistake.message(self) -> Text {
     :bad_color(word) => "'{word}' isn't an opaque color, such as #8d8779 or tan"
     :too_few_colors => "a texture needs at least two colors"
     :bad_seed(word) => "the seed '{word}' isn't a whole number from 0 to {u64.max_value()}"
+    :empty_group => "the group has no name"
+    :two_groups => "a texture can only be in one group"
   }
 }
 
@@ -106,14 +111,24 @@ fn parse_texture(line: Str) -> Texture {
   size = parse_size(size_word) else fail Mistake.bad_size(size_word)
   period = parse_period(period_word, size) else fail Mistake.bad_period(period_word)
 
-  var color_words = words[4..], seed: u64 = 0
-  if color_words.last()?.strip_prefix("seed=") is some(digits) {
-    seed = digits.to_u64() else fail Mistake.bad_seed(digits)
+  // The seed and the group follow the colors, in either order.
+  var color_words = words[4..], seed: u64? = none, group: Text? = none
+  while color_words.last() is some(word) {
+    if word.strip_prefix("group=") is some(group_name) {
+      if group is not none { fail Mistake.two_groups }
+      if group_name.is_empty() { fail Mistake.empty_group }
+      group = group_name
+    } else if seed is none and word.strip_prefix("seed=") is some(digits) {
+      seed = digits.to_u64() else fail Mistake.bad_seed(digits)
+    } else {
+      break
+    }
+
     color_words = color_words[..color_words.size - 1]
   }
 
   ramp = Ramp.of(color_words.map(parse_color)) else fail Mistake.too_few_colors
-  Texture { name, kind, size, period, ramp, seed }
+  Texture { name, kind, size, period, ramp, seed: seed else 0, group }
 }
 
 fn parse_size(word: Str) -> TileSize? { TileSize.of(try word.to_int()) }

@@ -122,6 +122,29 @@ test "each other mistake in a line is named" {
   expect mistake_in("a clouds 8 2 red blue seed=-1") == :bad_seed("-1")
 }
 
+fn seed_and_group(ending: Str) -> (u64, Text?) {
+  texture = parse_texture("a clouds 8 2 red blue {ending}")
+  expect texture.ramp.size == 2
+  (texture.seed, texture.group)
+}
+
+test seed_and_group {
+  ""                  => (0, none)
+  "group=cave"        => (0, "cave")
+  "group=cave seed=3" => (3, "cave")
+  "seed=3 group=Été"  => (3, "Été")
+  "group=seed=3"      => (0, "seed=3")
+}
+
+test "a line has at most one group, which has a name and follows the colors" {
+  line = "a clouds 8 2 red blue"
+  expect mistake_in("{line} {each("group=", "group= seed=1", "seed=1 group=")}") == :empty_group
+  expect mistake_in("{line} group=a {each("group=a", "group=b", "seed=1 group=b")}") == :two_groups
+  expect mistake_in("{line} group=a tan") == :bad_color("group=a")
+  expect mistake_in("{line} seed=1 group=a seed=2") == :bad_color("seed=1")
+  expect mistake_in("a clouds 8 2 red group=a") == :too_few_colors
+}
+
 fn message_for(text: Str) -> Text? {
   _ = parse_list(text) catch e { return e.message() }
   none
@@ -134,6 +157,8 @@ test message_for {
   "a clouds 8 9 red blue"                        => "line 1: the period '9' isn't a whole number from 1 to the tile's size"
   "a clouds 8 2 red #12"                         => "line 1: '#12' isn't an opaque color, such as #8d8779 or tan"
   "a clouds 8 2 red"                             => "line 1: a texture needs at least two colors"
+  "a sand 1 1 red tan group="                    => "line 1: the group has no name"
+  "a sand 1 1 red tan group=b group=c"           => "line 1: a texture can only be in one group"
   "a sand 1 1 red tan\na moss 1 1 red tan"       => "line 2: there's already a texture named 'a'"
   "a sand 1 1 red tan seed=18446744073709551616" => "line 1: the seed '18446744073709551616' isn't a whole number from 0 to 18446744073709551615"
 }

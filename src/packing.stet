@@ -1,6 +1,10 @@
 // Lays out squares in one rectangle.
+import ./blocks { Block, Run }
 
 pub type Side = Int where it > 0
+
+// The most that a page's width or height may be.
+pub type MaxSize = Int where it >= 1
 
 // A square of pixels, whose top left one is at x and y.
 pub data Square { x: Int, y: Int, side: Side }
@@ -46,6 +50,55 @@ pub fn pack(sides: [Side]) -> Layout {
   }
 
   best
+}
+
+// Returns what `pack` does if that's within the limit. Otherwise it looks for a layout that is, and
+// returns none if it finds no room.
+pub fn pack_within(sides: [Side], limit: MaxSize?) -> Layout? {
+  claim if result is some(layout) {
+    layout.squares.size == sides.size
+      and every i in 0..sides.size { layout.squares[i].side == sides[i] }
+  }
+
+  claim if result is some(layout) and limit is some(most) {
+    layout.width <= most and layout.height <= most
+  }
+
+  usual = pack(sides)
+  most = limit else return usual
+  if usual.longer_side() <= most { return usual }
+
+  runs = sides.chunks_by(side => side).map(run => Run { side: run[0], count: run.size })
+  layout = fill_blocks(try blocks.fit(runs, most), most)
+  if layout.squares.map(square => square.side) != sides { panic("the blocks hold just their runs") }
+  layout
+}
+
+pub fn Layout.longer_side(self) -> Int { max(@width, @height) }
+
+// Fills each block with its squares, a row at a time.
+fn fill_blocks(placed: [Block], limit: MaxSize) -> Layout {
+  proved require blocks.are_placed(placed, limit)
+
+  claim result.width <= limit and result.height <= limit
+
+  var squares = List<Square>(), width = 0, height = 0
+  for block in placed {
+    Block { bounds, side } = block
+    width = max(width, bounds.right)
+    height = max(height, bounds.bottom)
+    var x = bounds.left, y = bounds.top
+    while x + side <= bounds.right and y + side <= bounds.bottom {
+      squares.push(Square { x, y, side })
+      x += side
+      if x + side > bounds.right {
+        x = bounds.left
+        y += side
+      }
+    }
+  }
+
+  Layout { width, height, squares }
 }
 
 // Favors layouts that are both small and nearly square, since a graphics card limits each side.

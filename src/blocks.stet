@@ -1,0 +1,79 @@
+// Finds room for squares on a page. It places equal squares a block at a time, so it's quick to ask
+// whether a page could take more, however many it holds.
+import ./packing { MaxSize, Side }
+
+// Some squares of one size.
+pub data Run { side: Side, count: Int }
+
+// The right column and the bottom row are just outside it.
+pub data Rectangle { left: Int, top: Int, right: Int, bottom: Int }
+
+fn Rectangle.width(self) -> Int { @right - @left }
+fn Rectangle.height(self) -> Int { @bottom - @top }
+fn Rectangle.thickness(self) -> Int { min(@width(), @height()) }
+
+pub spec fn Rectangle.is_apart_from(self, other: Rectangle) -> Bool {
+  @right <= other.left or other.right <= @left or @bottom <= other.top or other.bottom <= @top
+}
+
+pub spec fn Rectangle.is_within(self, limit: Int) -> Bool {
+  0 <= @left <= @right <= limit and 0 <= @top <= @bottom <= limit
+}
+
+// A rectangle that's full of equal squares.
+pub data Block { bounds: Rectangle, side: Side }
+
+pub spec fn are_placed(blocks: [Block], limit: Int) -> Bool {
+  every i in 0..blocks.size {
+    blocks[i].bounds.is_within(limit)
+      and every j in 0..i { blocks[i].bounds.is_apart_from(blocks[j].bounds) }
+  }
+}
+
+// Places the runs in order, so the largest should come first. Returns none if it finds no room.
+pub fn fit(runs: [Run], limit: MaxSize) -> List<Block>? {
+  claim if result is some(blocks) { are_placed(blocks, limit) }
+
+  var blocks = List<Block>()
+  var gaps: List<Rectangle> = [Rectangle { left: 0, top: 0, right: limit, bottom: limit }]
+  for run in runs {
+    var unplaced = run.count
+    while unplaced > 0 {
+      gap = gaps.swap_remove(try thinnest_for(run.side, gaps))
+      columns = min(unplaced, gap.width() / run.side)
+      rows = min(unplaced / columns, gap.height() / run.side)
+      bounds = Rectangle {
+        ..gap,
+        right: gap.left + columns * run.side,
+        bottom: gap.top + rows * run.side,
+      }
+
+      blocks.push(Block { bounds, side: run.side })
+      (beside, below) = gap.rest_after(bounds)
+      if beside.thickness() > 0 { gaps.push(beside) }
+      if below.thickness() > 0 { gaps.push(below) }
+      unplaced -= columns * rows
+    }
+  }
+
+  blocks
+}
+
+// Returns the position of the thinnest gap that has room for a square.
+fn thinnest_for(side: Side, gaps: [Rectangle]) -> Int? {
+  claim if result is some(at) { 0 <= at < gaps.size and gaps[at].thickness() >= side }
+
+  at = try gaps.find_min_by(gap => (gap.thickness() < side, gap.thickness()))
+  if gaps[at].thickness() >= side { at } else { none }
+}
+
+// Cuts what's left beside and below a top left corner in two, and keeps the thicker strip whole.
+fn Rectangle.rest_after(self, corner: Rectangle) -> (Rectangle, Rectangle) {
+  beside = Rectangle { ..self, left: corner.right }
+  below = Rectangle { ..self, top: corner.bottom }
+  if beside.width() > below.height() {
+    (beside, Rectangle { ..below, right: corner.right })
+  } else {
+    (Rectangle { ..beside, bottom: corner.bottom }, below)
+  }
+}

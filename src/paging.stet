@@ -1,0 +1,154 @@
+// Decides which textures share a page. It goes by their sizes alone, so nothing is rendered yet.
+import ./atlas { Padding }
+import ./blocks { Run }
+import ./packing { MaxSize, Side }
+import ./textures { Texture }
+
+// What can't be split between pages: a group, or a texture that isn't in one.
+pub type Bundle = texture(Text) | group(Text)
+
+fn bundle_of(texture: Texture) -> Bundle {
+  if texture.group is some(group) { :group(group) } else { :texture(texture.name) }
+}
+
+pub data TooLarge { bundle: Bundle, working_limit: MaxSize }
+
+pub fn TooLarge.message(self) -> Text {
+  what = match @bundle {
+    :texture(name) => "the texture '{name}'"
+    :group(name) => "the group '{name}'"
+  }
+
+  "{what} doesn't fit on a page, but the whole list builds with --max-size {@working_limit}"
+}
+
+// Returns the textures of each page. `packing.pack_within` has room for each page's levels.
+pub fn split(list: [Texture], padding: Padding, max_size: MaxSize?) -> List<List<Texture>> {
+  limit = max_size else return [copy list]
+  if load_of(list).usual_side(padding) <= limit { return [copy list] }
+
+  by_name = list.sorted_by(texture => texture.name[..])
+  piles = piles_of(by_name, padding)
+  if piles.first_where(pile => not pile.fits_alone(padding, limit)) is some(pile) {
+    fail TooLarge { bundle: pile.bundles[0], working_limit: working_limit(piles, padding, limit) }
+  }
+
+  page_of = deal(piles, padding, limit)
+  by_name
+    .group_by(texture => page_of.get(bundle_of(texture)) else panic("each bundle is dealt"))
+    .values()
+}
+
+// The sizes of a level are 2 to the power of 0, 1 and so on, up to `tiles.max_size`.
+const size_count = 15
+
+// How many levels there are of each size, which is all that a layout depends on.
+data Load { counts: [Int; size_count] = [0; size_count] }
+
+fn load_of(list: [Texture]) -> Load {
+  var load = Load {}
+  for texture in list {
+    for power in 0..size_count {
+      if 1 << power <= texture.size { load.counts[power] += 1 }
+    }
+  }
+
+  load
+}
+
+fn Load.plus(self, copies: Int, other: Load) -> Load {
+  var sum = self
+  for power in 0..size_count { sum.counts[power] += copies * other.counts[power] }
+  sum
+}
+
+// Returns the padded levels, from the largest down.
+fn Load.runs(self, padding: Padding) -> List<Run> {
+  var runs = List<Run>()
+  for power, count in reverse @counts {
+    if count > 0 { runs.push(Run { side: (1 << power) + 2 * padding, count }) }
+  }
+
+  runs
+}
+
+fn Load.fits(self, padding: Padding, limit: MaxSize) -> Bool {
+  blocks.fit(@runs(padding), limit) is not none
+}
+
+// Returns the longer side of the atlas that these levels make when there's no limit.
+fn Load.usual_side(self, padding: Padding) -> Int {
+  packing.pack(@runs(padding).flat_map(run => List<Side>.filled(run.count, run.side))).longer_side()
+}
+
+// Bundles that each have this load and area. A long list usually has only a few piles.
+data Pile { load: Load, area: Int, bundles: Deque<Bundle> }
+
+fn piles_of(list: [Texture], padding: Padding) -> List<Pile> {
+  var bundles_by_load = Map<Load, Deque<Bundle>>()
+  for bundle, members in list.group_by(bundle_of) {
+    bundles_by_load.get_or_insert(load_of(members), Deque()).push_back(bundle)
+  }
+
+  bundles_by_load.map((load, bundles) => {
+    Pile { load, area: load.runs(padding).sum(run => run.count * run.side * run.side), bundles }
+  })
+}
+
+fn Pile.fits_alone(self, padding: Padding, limit: MaxSize) -> Bool {
+  @load.fits(padding, limit) or @load.usual_side(padding) <= limit
+}
+
+// Returns a limit at which every bundle fits, given one that's too low.
+fn working_limit(piles: [Pile], padding: Padding, too_low: MaxSize) -> MaxSize {
+  enough = piles.map(pile => pile.load.usual_side(padding)).max() else panic("a pile didn't fit")
+  bisect(enough, too_low, limit => piles.all(pile => pile.fits_alone(padding, limit)))
+}
+
+// A page that's being filled.
+data Page { limit: MaxSize, padding: Padding, load: Load = Load {}, area: Int = 0 }
+
+// Returns how many more of the pile's load the page can take, up to `most`.
+fn Page.room_for(self, pile: Pile, most: Int) -> Int {
+  by_area = (@limit * @limit - @area) / pile.area
+  bisect(0, min(most, by_area) + 1, copies => @load.plus(copies, pile.load).fits(@padding, @limit))
+}
+
+// Returns each bundle's page. Each page in turn takes all that it can of each pile, starting with
+// those that a page holds the fewest of, so that the smaller ones fill the room beside them.
+fn deal(take piles: List<Pile>, padding: Padding, limit: MaxSize) -> Map<Bundle, Int> {
+  empty = Page { limit, padding }
+  piles.sort_by(pile => (empty.room_for(pile, Int.max_value()), -pile.area))
+
+  var page_of = Map<Bundle, Int>(), number = 0
+  while not piles.is_empty() {
+    var page = copy empty
+    for edit pile in piles {
+      // A bundle always fits alone, though perhaps only in its usual layout.
+      copies = max(page.room_for(pile, pile.bundles.size), if page.area == 0 { 1 } else { 0 })
+      if copies == 0 { continue }
+      page.load = page.load.plus(copies, pile.load)
+      page.area += copies * pile.area
+      for _ in 0..copies {
+        page_of[pile.bundles.pop_front() else panic("they were counted")] = number
+      }
+    }
+
+    piles.retain(pile => not pile.bundles.is_empty())
+    number += 1
+  }
+
+  page_of
+}
+
+// Moves from a number that works toward one that doesn't, and returns the last that it found to
+// work. More room doesn't always help a packer, so one that's further on might work too.
+fn bisect(start: Int, end: Int, works: fn(Int) -> Bool) -> Int {
+  var good = start, bad = end
+  while (bad - good).abs() > 1 {
+    middle = good + (bad - good) / 2
+    if works(middle) { good = middle } else { bad = middle }
+  }
+
+  good
+}

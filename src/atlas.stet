@@ -1,6 +1,6 @@
 // One picture that holds many tiles, and the index of where they are.
 import ./light { Pixel }
-import ./packing { Square }
+import ./packing { MaxSize, Square }
 import ./tiles { Tile }
 
 pub type Padding = Int where 0 <= it <= tiles.max_size
@@ -28,6 +28,10 @@ pub type Atlas {
   claim every i in 0..@entries.size {
     every j in 0..i { are_apart(@entries[i], @entries[j], 2 * @padding) }
   }
+
+pub spec fn Atlas.is_within(self, max_size: MaxSize?) -> Bool {
+  if max_size is some(limit) { @width <= limit and @height <= limit } else { true }
+}
 
 spec fn has_size(rows: [List<Pixel>], width: Int, height: Int) -> Bool {
   rows.size == height and every row in rows { row.size == width }
@@ -57,15 +61,18 @@ spec fn describes(entry: Entry, sprite: Sprite) -> Bool {
 
 const background = Pixel { red: 0, green: 0, blue: 0 }
 
-// Packs and paints the sprites. They take the least room if the largest come first.
-pub fn Atlas.new(sprites: [Sprite], padding: Padding) -> Atlas {
+// Packs and paints the sprites. They take the least room if the largest come first. With a limit,
+// they have to be in that order, and be a page that `paging.split` chose.
+pub fn Atlas.new(sprites: [Sprite], padding: Padding, max_size: MaxSize? = none) -> Atlas {
+  claim result.is_within(max_size)
   claim result.padding == padding and result.entries.size == sprites.size
   claim every i in 0..sprites.size { describes(result.entries[i], sprites[i]) }
   claim every i in 0..sprites.size {
     shows(result.rows, result.entries[i], sprites[i].tile, padding)
   }
 
-  layout = packing.pack(sprites.map(sprite => packing.Side(sprite.tile.size + 2 * padding)))
+  sides = sprites.map(sprite => packing.Side(sprite.tile.size + 2 * padding))
+  layout = packing.pack_within(sides, max_size) else panic("a page has room for its levels")
   entries = List.filled_by(sprites.size, i => entry_in(layout.squares[i], sprites[i], padding))
   var rows = List.filled(layout.height, List.filled(layout.width, background))
   for i, sprite in sprites {

@@ -1,7 +1,9 @@
-// Turns a list of textures into an atlas.
+// Turns a list of textures into an atlas, or into the pages of one.
 import ./atlas { Atlas, Entry, Padding, Sprite }
 import ./light { Rgb }
 import ./mips
+import ./packing { MaxSize }
+import ./pages { PageSet }
 import ./patterns
 import ./seams
 import ./textures { Texture }
@@ -13,8 +15,28 @@ pub fn SeamFound.message(self) -> Text {
   "'{@name}' has a seam at level {@level}, so nothing was saved"
 }
 
-pub fn build(list: [Texture], padding: Padding) -> Atlas {
-  claim if succeeds { result.padding == padding }
+// Builds a picture for each of the lists that `paging.split` returned.
+pub fn build_pages(lists: [List<Texture>], padding: Padding, max_size: MaxSize?) -> PageSet {
+  require max_size is not none or lists.size == 1
+
+  claim if fails { build failed _ }
+  claim if succeeds { result.padding == padding and result.max_size == max_size }
+  claim if succeeds { result.pictures.size == lists.size }
+  claim if succeeds {
+    every page, list in lists {
+      any build(textures) returned picture {
+        textures == list and identical(picture, result.pictures[page])
+      }
+    }
+  }
+
+  var pictures = List<Atlas>()
+  for list in lists { pictures.push(build(list, padding, max_size)) }
+  PageSet(pictures, padding, max_size)
+}
+
+pub fn build(list: [Texture], padding: Padding, max_size: MaxSize? = none) -> Atlas {
+  claim if succeeds { result.padding == padding and result.is_within(max_size) }
 
   // Nothing but the seam check can refuse a list.
   claim if fails { checked_sprites failed _ }
@@ -49,7 +71,7 @@ pub fn build(list: [Texture], padding: Padding) -> Atlas {
   }
 
   sprites.sort_by(sprite => -sprite.tile.size)
-  Atlas(sprites, padding)
+  Atlas(sprites, padding, max_size)
 }
 
 fn levels_of(texture: Texture) -> List<Tile<Rgb>> {

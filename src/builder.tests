@@ -1,5 +1,6 @@
 import crc
 import ./light { Pixel }
+import ./paging
 import ./textures { Kind, Ramp }
 
 test "every level of every texture is in the atlas once" {
@@ -86,4 +87,26 @@ test "without a limit, groups change nothing" {
     "a moss 8 2 red blue{each("", " group=x")}\nb sand 4 2 red blue\nc stone 8 2 red tan group=x"
   expect build(textures.parse_list(list), 2)
     == build(textures.parse_list(list.replace("group=x", "")), 2)
+}
+
+fn paged(text: Str, max_size: MaxSize?) -> PageSet {
+  build_pages(paging.split(textures.parse_list(text), 2, max_size), 2, max_size)
+}
+
+const mixed =
+  "d moss 16 3 red blue\nc sand 8 1 red tan\nb stone 16 2 red tan\na clouds 2 1 red blue"
+
+test "an atlas that's within the limit is the one page" {
+  whole = build(textures.parse_list(mixed), 2)
+  limit: MaxSize? = each(none, max(whole.width, whole.height), 4096)
+  expect paged(mixed, limit).pictures == [whole]
+}
+
+test "a texture has the same pixels on a page, and is on no other" {
+  (whole, pictures) = (build(textures.parse_list(mixed), 2), paged(mixed, 32).pictures)
+  expect pictures.size == 2
+  for name in ["a", "b", "c", "d"] {
+    expect pictures.map(picture => cut_out(picture, name)).filter(pixels => pixels.size > 0)
+      == [cut_out(whole, name)]
+  }
 }

@@ -5,11 +5,12 @@ import system
 import ./atlas { Padding }
 import ./builder
 import ./output
+import ./pages
 import ./textures
 
 // The only thing that's ever saved is an atlas that was built, and so checked, in this run.
 claim before output.save(packed, _) {
-  any builder.build returned built { identical(packed, built) }
+  any builder.build_pages returned built { identical(packed, built) }
 }
 
 claim never uses files except [files.read, output.save]
@@ -40,7 +41,7 @@ fn run(options: Options) {
   (list_file, folder) = (options.list.path(), options.folder.path())
   text = io.read_text(list_file) catch e { fail Failure.bad_input("{e}") }
   list = textures.parse_list(text) catch e { fail Failure.bad_input(e.message()) }
-  is_in_the_way = output.would_replace(folder, list_file) catch e {
+  is_in_the_way = output.would_replace(folder, pages.picture_names(1, none), list_file) catch e {
     fail Failure.write_failed("{e}")
   }
 
@@ -48,10 +49,16 @@ fn run(options: Options) {
     fail Failure.bad_input("the atlas would replace the list of textures")
   }
 
-  packed = builder.build(list, options.padding) catch e { fail Failure.seam(e.message()) }
+  packed = builder.build_pages([list], options.padding, none) catch e {
+    fail Failure.seam(e.message())
+  }
+
   output.save(packed, folder) catch e { fail Failure.write_failed("{e}") }
-  Console.print("checked {packed.entries.size.with_noun("level", "levels")}, and found no seams")
-  Console.print("saved an atlas of {packed.width} by {packed.height} pixels")
+  levels = packed.pictures.sum(picture => picture.entries.size)
+  Console.print("checked {levels.with_noun("level", "levels")}, and found no seams")
+  Console.print(
+    "saved an atlas of {packed.pictures[0].width} by {packed.pictures[0].height} pixels"
+  )
 }
 
 // Prints the message on standard error, with any control characters escaped, and returns the code.

@@ -1,51 +1,91 @@
 import file_details
 import system { FakeDisk }
-import ./atlas { Sprite }
+import ./atlas { Atlas, Sprite }
 import ./light { Pixel }
 import ./tiles
 
 with Fs, Disk, FileInfo, FileControl = FakeDisk.new()
 
-fn atlas_of(size: Int) -> Atlas {
+fn picture_of(size: Int) -> Atlas {
   tile = tiles.filled_by(size, (_, _) => Pixel { red: 1, green: 2, blue: 3 })
   Atlas([Sprite { name: "a", level: 0, tile }], 0)
 }
 
-fn has_picture(packed: Atlas) -> Bool {
-  var picture = List<u8>()
-  packed.write_ppm(piece => picture.extend(piece))
-  io.read("out/atlas.ppm") == picture
+fn atlas_of(size: Int) -> PageSet { PageSet([picture_of(size)], 0, none) }
+
+fn pages_of(count: Int, size: Int) -> PageSet {
+  PageSet(List.filled_by(count, number => picture_of(size << number)), 0, 64)
 }
 
-fn has_index(packed: Atlas) -> Bool {
-  io.exists("out/atlas.txt") and io.read_text("out/atlas.txt") == packed.index()
+// Returns the name and the bytes of each picture.
+fn files_of(packed: PageSet) -> List<(Text, List<u8>)> {
+  List.filled_by(packed.pictures.size, number => {
+    var bytes = List<u8>()
+    packed.pictures[number].write_ppm(piece => bytes.extend(piece))
+    (if packed.max_size is none { "atlas.ppm" } else { "atlas-{number}.ppm" }, bytes)
+  })
 }
 
-// Saves one atlas over another. Whatever fails, the picture is whole, and any index is its own.
-fn check_replacing(break_disk: fn(), mend_disk: fn()) {
-  (earlier, later) = (atlas_of(2), atlas_of(4))
+fn has_file(name: Str, bytes: [u8]) -> Bool {
+  io.exists("out/{name}") and io.read("out/{name}") == bytes
+}
+
+fn has_picture(packed: PageSet) -> Bool {
+  files_of(packed).all(((name, bytes)) => has_file(name, bytes))
+}
+
+fn has_index(packed: PageSet) -> Bool { has_file("atlas.txt", packed.index()) }
+
+// Saves one set over another. Whatever fails, each picture is whole, and any index is theirs.
+// Returns whether the save succeeded.
+fn check_replacing(break_disk: fn(), mend_disk: fn()) -> Bool {
+  (earlier, later) = each((atlas_of(2), atlas_of(4)), (pages_of(2, 2), pages_of(3, 4)))
+
   save(earlier, "out")
   break_disk()
   var is_saved = true
   save(later, "out") catch _ { is_saved = false }
   mend_disk()
 
+  for (name, bytes) in files_of(later) {
+    if files_of(earlier).first_where(file => file.0 == name) is some(file) {
+      expect has_file(name, bytes) or has_file(name, file.1)
+    } else if io.exists("out/{name}") {
+      expect has_file(name, bytes)
+    }
+  }
+
   kept = if is_saved or has_picture(later) { later } else { earlier }
-  expect has_picture(kept)
-  if is_saved or io.exists("out/atlas.txt") { expect has_index(kept) }
+  if is_saved or io.exists("out/atlas.txt") { expect has_picture(kept) and has_index(kept) }
 
   save(later, "out")
   expect has_picture(later) and has_index(later)
+  expect not io.exists("out/.atlas-drafts")
+  is_saved
 }
 
+// The tests below check that this is more than any of their saves makes.
+const most_changes = 60
+
 test "a power cut never leaves an index beside the wrong picture" {
-  (changes, loss) = (each(0..20), each(0..10))
-  check_replacing(() => { Disk.power_loss_after = changes }, () => Disk.restart(loss))
+  (changes, loss) = (each(0..=most_changes), each(0..10))
+  is_saved = check_replacing(() => { Disk.power_loss_after = changes }, () => Disk.restart(loss))
+  if changes == most_changes { expect is_saved }
 }
 
 test "nor does a disk that fails" {
-  changes = each(0..20)
-  check_replacing(() => { Fs.failing_changes = [changes] }, () => { Fs.failing_changes = [] })
+  changes = each(0..=most_changes)
+  is_saved =
+    check_replacing(() => { Fs.failing_changes = [changes] }, () => { Fs.failing_changes = [] })
+  if changes == most_changes { expect is_saved }
+}
+
+test "a disk that fills up at the last page leaves the folder as it was" {
+  save(pages_of(3, 2), "out")
+  before = files_in("out")
+  Fs.free_bytes = 5000
+  expect save(pages_of(3, 16), "out") fails io.Error { reason: :full, .. }
+  expect files_in("out") == before
 }
 
 test "a picture that can't be replaced keeps its index" {
@@ -128,4 +168,29 @@ test "both files keep their permissions, and neither changes if one is read-only
   }
 
   expect mode_of("out/atlas.ppm") == picture_mode and mode_of("out/atlas.txt") == index_mode
+}
+
+test "each page keeps its permissions, and nothing changes if one is read-only" {
+  (number, mode) = (each(0..3), each(0o600, 0o664, 0o444))
+  save(pages_of(3, 2), "out")
+  file_details.chmod("out/atlas-{number}.ppm", mode)
+  before = files_in("out")
+
+  if mode == 0o444 {
+    expect save(pages_of(3, 4), "out") fails io.Error { reason: :denied, .. }
+    expect files_in("out") == before
+  } else {
+    save(pages_of(3, 4), "out")
+    expect has_picture(pages_of(3, 4)) and has_index(pages_of(3, 4))
+  }
+
+  expect mode_of("out/atlas-{number}.ppm") == mode
+}
+
+test "nothing changes if a later page is a link" {
+  save(pages_of(2, 2), "out")
+  file_details.make_symlink("atlas-0.ppm", "out/atlas-2.ppm")
+  before = files_in("out")
+  expect save(pages_of(3, 4), "out") fails io.Error { reason: :link, .. }
+  expect files_in("out") == before
 }

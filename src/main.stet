@@ -1,11 +1,13 @@
-// atlas LIST FOLDER [--padding N]
+// atlas LIST FOLDER [--padding N] [--max-size N]
 import cli
 import io
 import system
 import ./atlas { Padding }
 import ./builder
 import ./output
-import ./pages
+import ./packing { MaxSize }
+import ./pages { PageSet }
+import ./paging
 import ./textures
 
 // The only thing that's ever saved is an atlas that was built, and so checked, in this run.
@@ -21,19 +23,28 @@ data Options {
   list: cli.File,
   folder: cli.File,
   padding: Padding = 2,  // pixels on each side of each level
+  max_size: MaxSize?,    // save pages of at most N by N pixels: atlas-0.ppm and so on
 }
 
 Options is cli.Cli {
-  list as "LIST", folder as "FOLDER", padding as "-p --padding"
+  list as "LIST", folder as "FOLDER", padding as "-p --padding", max_size as "--max-size N"
 }
 
 // The ways that a run can fail. Each one holds the message for the user.
 type Failure = seam(Text) | bad_input(Text) | write_failed(Text)
 
 fn run(options: Options) {
-  // The atlas is built from the whole list, with the padding that was asked for.
-  claim before builder.build(list, padding) {
-    padding == options.padding and any textures.parse_list returned parsed { list == parsed }
+  // The atlas is built from the whole list, with the padding and the limit that were asked for.
+  claim before paging.split(list, padding, max_size) {
+    padding == options.padding
+      and max_size == options.max_size
+      and any textures.parse_list returned parsed { list == parsed }
+  }
+
+  claim before builder.build_pages(lists, padding, max_size) {
+    padding == options.padding
+      and max_size == options.max_size
+      and any paging.split returned split { lists == split }
   }
 
   claim before output.save(_, folder) { output.would_replace(folder) returned false }
@@ -41,7 +52,12 @@ fn run(options: Options) {
   (list_file, folder) = (options.list.path(), options.folder.path())
   text = io.read_text(list_file) catch e { fail Failure.bad_input("{e}") }
   list = textures.parse_list(text) catch e { fail Failure.bad_input(e.message()) }
-  is_in_the_way = output.would_replace(folder, pages.picture_names(1, none), list_file) catch e {
+  lists = paging.split(list, options.padding, options.max_size) catch e {
+    fail Failure.bad_input(e.message())
+  }
+
+  picture_names = pages.picture_names(lists.size, options.max_size)
+  is_in_the_way = output.would_replace(folder, picture_names, list_file) catch e {
     fail Failure.write_failed("{e}")
   }
 
@@ -49,16 +65,21 @@ fn run(options: Options) {
     fail Failure.bad_input("the atlas would replace the list of textures")
   }
 
-  packed = builder.build_pages([list], options.padding, none) catch e {
+  packed = builder.build_pages(lists, options.padding, options.max_size) catch e {
     fail Failure.seam(e.message())
   }
 
   output.save(packed, folder) catch e { fail Failure.write_failed("{e}") }
   levels = packed.pictures.sum(picture => picture.entries.size)
   Console.print("checked {levels.with_noun("level", "levels")}, and found no seams")
-  Console.print(
-    "saved an atlas of {packed.pictures[0].width} by {packed.pictures[0].height} pixels"
-  )
+  Console.print("saved {describe(packed)} pixels")
+}
+
+fn describe(packed: PageSet) -> Text {
+  match packed.max_size {
+    none => "an atlas of {packed.pictures[0].width} by {packed.pictures[0].height}"
+    some(limit) => "{packed.pictures.size.with_noun("page", "pages")} of at most {limit} by {limit}"
+  }
 }
 
 // Prints the message on standard error, with any control characters escaped, and returns the code.
@@ -70,6 +91,10 @@ fn main() -> u8 {
   claim if builder.build failed _ { result == 1 and output.save never called }
   claim if result == 1 { builder.build failed _ }
   claim if textures.parse_list failed _ { result == 2 and output.save never called }
+  claim if paging.split failed _ {
+    result == 2 and builder.build never called and output.save never called
+  }
+
   claim if output.save failed _ { result == 3 }
   claim if cli.read<Options> returned _ { (result == 0) == output.save returned _ }
 

@@ -7,6 +7,8 @@ import server/scenarios {
 const lists: [(Str, [u8])] = [
   ("flat", "a clouds 2 1 #414243 #414243\n"),
   ("other", "b clouds 4 2 navy white\n"),
+  ("two", "wall stone 64 4 black white\nfloor sand 64 4 tan white seed=3\n"),
+  ("dots", "a sand 1 1 red tan\nb sand 1 1 red blue\nc sand 1 1 tan blue\n"),
 ]
 
 fn with_tool(scene: fn()) { scenarios.run(main, autostart: false, files: lists, scene) }
@@ -86,4 +88,99 @@ test "an index that can't be replaced is reported, and the old picture stays" wi
 
 test "two runs into one folder act as if one ran after the other" with scenarios {
   with_tool(() => check_concurrent("flat out", "other out"))
+}
+
+fn success(levels: Int, saved: Str) -> CommandResult {
+  CommandResult { stdout: "checked {levels} levels, and found no seams\nsaved {saved} pixels\n" }
+}
+
+test "saves numbered pages and one index" with scenarios {
+  with_tool(() => {
+    expect run_command("two out --max-size 104") == success(14, "2 pages of at most 104 by 104")
+    expect read_file("out/atlas.txt")?.starts_with("""
+      # pages COUNT PADDING
+      pages 2 2
+      # page NUMBER WIDTH HEIGHT
+      page 0 68 104
+      page 1 68 104
+      # tile NAME LEVEL X Y SIZE PAGE
+      tile floor 0 2 2 64 0
+
+      """)
+      == true
+    for page in 0..2 {
+      expect read_file_bytes("out/atlas-{page}.ppm")?.starts_with("P6\n68 104\n") == true
+    }
+
+    expect read_file_bytes("out/atlas.ppm") is none
+  })
+}
+
+test "an atlas that's within the limit is saved as page 0" with scenarios {
+  with_tool(() => {
+    expect run_command("two whole") == success(14, "an atlas of 136 by 104")
+    expect run_command("two out --max-size 4096") == success(14, "1 page of at most 4096 by 4096")
+    expect read_file_bytes("out/atlas-0.ppm") == read_file_bytes("whole/atlas.ppm")
+  })
+}
+
+test "the limit is a whole number from 1 up" with scenarios {
+  with_tool(() => {
+    for limit in ["0", "-1", "1.5", "big"] {
+      expect run_command("dots out -p 0 --max-size {limit}").exit_code == 2
+    }
+
+    expect run_command("dots out -p 0 --max-size 1") == success(3, "3 pages of at most 1 by 1")
+    expect run_command("dots out --max-size {Int.max_value()}").exit_code == 0
+  })
+}
+
+test "small textures that come first in the list still go beside the large ones" with scenarios {
+  with_tool(() => {
+    small = List.filled_by(3, n => "small{n} moss 16 2 black green\n")
+    large = List.filled_by(3, n => "large{n} stone 64 4 black white seed={n}\n")
+    write_file("x", (small + large).join(""))
+    expect run_command("x out --max-size 104") == success(36, "3 pages of at most 104 by 104")
+  })
+}
+
+test "groups aren't split, even to save a page" with scenarios {
+  with_tool(() => {
+    var list = ""
+    for n, ending in ["group=G", "seed=1 group=G", "group=G seed=2"] {
+      for group in ["a", "b", "c", "d"] {
+        list.add("{group}{n} clouds 1 1 blue white {ending.replace("G", group)}\n")
+      }
+    }
+
+    write_file("x", list)
+    expect run_command("x out --max-size 2 --padding 0") == success(12, "4 pages of at most 2 by 2")
+  })
+}
+
+test "a texture or a group that's too large is named, and nothing is saved" with scenarios {
+  with_tool(() => {
+    advice = "doesn't fit on a page, but the whole list builds with --max-size"
+    write_file("x", "dot sand 4 1 tan white\nwall stone 64 4 black white\n")
+    expect run_command("x out --max-size 103") == refusal(2, "the texture 'wall' {advice} 104")
+    write_file(
+      "x",
+      "wall stone 64 4 black white group=cave\nfloor sand 64 4 tan white group=cave seed=3\n",
+    )
+    expect run_command("x out --max-size 104") == refusal(2, "the group 'cave' {advice} 136")
+    expect read_file("out/atlas.txt") is none
+    expect run_command("x out") == success(14, "an atlas of 136 by 104")
+    expect run_command("x out --max-size 136") == success(14, "1 page of at most 136 by 136")
+  })
+}
+
+test "a page never overwrites the list" with scenarios {
+  with_tool(() => {
+    list = read_file("two") else panic("it's one of the lists")
+    write_file("out/atlas-1.ppm", list)
+    expect run_command("out/atlas-1.ppm out --max-size 104")
+      == refusal(2, "the atlas would replace the list of textures")
+    expect read_file("out/atlas-1.ppm") == list
+    expect run_command("out/atlas-1.ppm out --max-size 136").exit_code == 0
+  })
 }

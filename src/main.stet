@@ -11,7 +11,7 @@ import ./paging
 import ./textures
 
 // The only thing that's ever saved is an atlas that was built, and so checked, in this run.
-claim before output.save(packed, _) {
+claim before output.save(packed, _, _) {
   any builder.build_pages returned built { identical(packed, built) }
 }
 
@@ -47,7 +47,7 @@ fn run(options: Options) {
       and any paging.split returned split { lists == split }
   }
 
-  claim before output.save(_, folder) { output.would_replace(folder) returned false }
+  claim before output.save(_, folder, _) { output.would_replace(folder) returned false }
 
   (list_file, folder) = (options.list.path(), options.folder.path())
   text = io.read_text(list_file) catch e { fail Failure.bad_input("{e}") }
@@ -69,7 +69,14 @@ fn run(options: Options) {
     fail Failure.seam(e.message())
   }
 
-  output.save(packed, folder) catch e { fail Failure.write_failed("{e}") }
+  output.save(packed, folder, list_file) catch e {
+    fail match e {
+      output.WouldRemoveList(_) =>
+        Failure.bad_input("saving the atlas would remove the list of textures")
+      io.Error(reason) => Failure.write_failed("{reason}")
+    }
+  }
+
   levels = packed.pictures.sum(picture => picture.entries.size)
   Console.print("checked {levels.with_noun("level", "levels")}, and found no seams")
   Console.print("saved {describe(packed)} pixels")
@@ -95,7 +102,8 @@ fn main() -> u8 {
     result == 2 and builder.build never called and output.save never called
   }
 
-  claim if output.save failed _ { result == 3 }
+  claim if output.save failed io.Error(_) { result == 3 }
+  claim if output.save failed output.WouldRemoveList(_) { result == 2 }
   claim if cli.read<Options> returned _ { (result == 0) == output.save returned _ }
 
   options = cli.read<Options>("atlas") catch e { return cli.report(e) }

@@ -184,3 +184,19 @@ test "a page never overwrites the list" with scenarios {
     expect run_command("out/atlas-1.ppm out --max-size 136").exit_code == 0
   })
 }
+
+test "a list that took a stale page's place isn't removed" with scenarios {
+  with_tool(() => {
+    expect run_command("dots out --max-size 5").exit_code == 0
+    write_file("out/atlas-2.ppm", "a moss 2 1 red blue")
+    expect run_command("out/atlas-2.ppm out {each("-p 2", "--max-size 99")}")
+      == refusal(2, "saving the atlas would remove the list of textures")
+    expect read_file("out/atlas-2.ppm") == "a moss 2 1 red blue"
+  })
+}
+
+test "two runs with different pages act as if one ran after the other" with scenarios {
+  with_tool(
+    () => check_concurrent("dots out --max-size 5", each("other out", "other out --max-size 99"))
+  )
+}

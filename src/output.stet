@@ -1,6 +1,7 @@
 // The folder that holds an atlas's pictures and their index.
 import file_changes
 import io
+import ./old_index
 import ./pages { PageSet }
 
 const index_name = "atlas.txt"
@@ -13,28 +14,49 @@ pub fn would_replace(folder: Path, picture_names: [Text], file: Path) -> Bool {
     or io.is_same_file(file, "{folder}/{index_name}")
 }
 
+// The list is one of the old index's pictures.
+pub data WouldRemoveList {}
+
 // Several files can't be replaced in one step. So the old index goes just before the pictures
 // change, and the new one comes last. A save that's cut short may leave no index, but never a wrong
 // one.
-pub fn save(packed: PageSet, path: Path) {
+pub fn save(packed: PageSet, path: Path, list_file: Path) {
   // A Folder follows no link, which could lead to a picture that has another index beside it.
   folder = io.Folder.open_or_create(path)
   _lock = folder.lock()
 
   names = pages.picture_names(packed.pictures.size, packed.max_size)
   check_replaceable(folder, index_name)
-  for name in names { check_replaceable(folder, name) }
+
+  // This needs the lock, since another run may have saved while this one was rendering.
+  stale = stale_pictures(read_index(folder), names)
+  if stale.any(name => io.is_same_file(list_file, "{path}/{name}")) { fail WouldRemoveList {} }
+  for name in names + stale { check_replaceable(folder, name) }
 
   folder.remove_tree(drafts_name, durable: false)  // A run that was killed may have left it.
   {
     write_drafts(folder, packed, names)
-    publish_drafts(folder, names)
+    publish_drafts(folder, names, stale)
   } catch e {
     folder.remove_tree(drafts_name) catch _ {}  // The first failure is the one to report.
     fail e
   }
 
   folder.remove(drafts_name, durable: false)
+}
+
+// An index that's missing, or that this user can't read as text, describes nothing.
+fn read_index(folder: io.Folder) -> Text {
+  folder.read_text(index_name) catch io.Error { reason: :missing | :not_utf8 | :denied, .. } { "" }
+}
+
+fn stale_pictures(index: Str, new_names: [Text]) -> List<Text> {
+  claim every name: Text {
+    result.has(name) == (old_index.pictures_in(index).has(name) and not new_names.has(name))
+  }
+
+  kept = Set.of(new_names)
+  old_index.pictures_in(index).filter(name => not kept.has(name))
 }
 
 // Begins a save and abandons it, so it fails for all that a save refuses, and changes nothing.
@@ -45,22 +67,38 @@ fn check_replaceable(folder: io.Folder, name: Str) {
 
 fn draft_of(name: Str) -> Text { "{drafts_name}/{name}" }
 
-// Each draft takes the permissions of the file that it will replace. They're all synced together,
-// since there may be thousands.
+// The drafts are synced together, since there may be thousands.
 fn write_drafts(folder: io.Folder, packed: PageSet, names: [Text]) {
   folder.make_folders(drafts_name, durable: false)
-  folder.stage(index_name, packed.index(), at: draft_of(index_name), durable: false)
+  write_draft(folder, index_name, add => add(packed.index()))
   for number, name in names {
-    folder.stage_with(name, at: draft_of(name), durable: false, fill: add => {
-      packed.pictures[number].write_ppm(add)
-    })
+    write_draft(folder, name, add => packed.pictures[number].write_ppm(add))
   }
 
-  folder.sync_all(names.map(name => draft_of(name)) + [draft_of(index_name)])
+  file_changes.sync_reachable(folder, names.map(name => draft_of(name)) + [draft_of(index_name)])
 }
 
-fn publish_drafts(folder: io.Folder, names: [Text]) {
+// A draft takes the permissions of the file that it will replace. If that can't be read, the draft
+// can't be opened again for a sync, so it's synced now.
+fn write_draft(folder: io.Folder, name: Str, fill: fn(fn([u8]) fails io.Error) fails io.Error) {
+  folder.stage_with(
+    name,
+    at: draft_of(name),
+    durable: is_unreadable(folder, name),
+    fill: fill,
+  ) catch e {
+    fail folder.error(name, e.reason)
+  }
+}
+
+fn is_unreadable(folder: io.Folder, name: Str) -> Bool {
+  _ = folder.open(name) catch e { return e.reason is not :missing }
+  false
+}
+
+fn publish_drafts(folder: io.Folder, names: [Text], stale: [Text]) {
   folder.remove(index_name)
+  for name in stale { folder.remove(name, durable: false) }
   for name in names { folder.rename(draft_of(name), name, durable: false) }
   folder.sync()
   folder.rename(draft_of(index_name), index_name)

@@ -39,12 +39,18 @@ fn has_index(packed: PageSet) -> Bool { has_file("atlas.txt", packed.index()) }
 // Saves one set over another. Whatever fails, each picture is whole, and any index is theirs.
 // Returns whether the save succeeded.
 fn check_replacing(break_disk: fn(), mend_disk: fn()) -> Bool {
-  (earlier, later) = each((atlas_of(2), atlas_of(4)), (pages_of(2, 2), pages_of(3, 4)))
+  (earlier, later) = each(
+    (atlas_of(2), atlas_of(4)),
+    (pages_of(2, 2), pages_of(3, 4)),
+    (pages_of(3, 2), pages_of(1, 4)),
+    (atlas_of(2), pages_of(2, 4)),
+    (pages_of(2, 2), atlas_of(4)),
+  )
 
-  save(earlier, "out")
+  save(earlier, "out", "list")
   break_disk()
   var is_saved = true
-  save(later, "out") catch _ { is_saved = false }
+  save(later, "out", "list") catch _ { is_saved = false }
   mend_disk()
 
   for (name, bytes) in files_of(later) {
@@ -57,8 +63,11 @@ fn check_replacing(break_disk: fn(), mend_disk: fn()) -> Bool {
 
   kept = if is_saved or has_picture(later) { later } else { earlier }
   if is_saved or io.exists("out/atlas.txt") { expect has_picture(kept) and has_index(kept) }
+  if has_index(later) {
+    expect io.list_names("out").count(name => name.ends_with(".ppm")) == later.pictures.size
+  }
 
-  save(later, "out")
+  save(later, "out", "list")
   expect has_picture(later) and has_index(later)
   expect not io.exists("out/.atlas-drafts")
   is_saved
@@ -80,26 +89,42 @@ test "nor does a disk that fails" {
   if changes == most_changes { expect is_saved }
 }
 
+test "a file that can be written but not read is replaced, and survives a power cut" {
+  save(pages_of(2, 2), "out", "list")
+  name = each("atlas.txt", "atlas-1.ppm")
+  file_details.chmod("out/{name}", 0o200)
+  save(pages_of(2, 4), "out", "list")
+  Disk.restart(each(0..10))
+  expect mode_of("out/{name}") == 0o200
+  file_details.chmod("out/{name}", 0o600)
+  expect has_picture(pages_of(2, 4)) and has_index(pages_of(2, 4))
+}
+
 test "a disk that fills up at the last page leaves the folder as it was" {
-  save(pages_of(3, 2), "out")
+  save(pages_of(3, 2), "out", "list")
   before = files_in("out")
   Fs.free_bytes = 5000
-  expect save(pages_of(3, 16), "out") fails io.Error { reason: :full, .. }
+  expect save(pages_of(3, 16), "out", "list") fails io.Error {
+    path: "out/atlas-2.ppm",
+    reason: :full,
+    ..,
+  }
+
   expect files_in("out") == before
 }
 
 test "a picture that can't be replaced keeps its index" {
-  save(atlas_of(2), "out")
+  save(atlas_of(2), "out", "list")
   Fs.denied = ["out/atlas.ppm"]
-  expect save(atlas_of(4), "out") fails io.Error { reason: :denied, .. }
+  expect save(atlas_of(4), "out", "list") fails io.Error { reason: :denied, .. }
   expect has_index(atlas_of(2))
 }
 
 test "links to an older atlas don't leave its index beside a new picture" {
-  save(atlas_of(2), "out/v1")
+  save(atlas_of(2), "out/v1", "list")
   file_details.make_symlink("v1/atlas.ppm", "out/atlas.ppm")
   file_details.make_symlink("v1/atlas.txt", "out/atlas.txt")
-  save(atlas_of(4), "out") catch _ {}
+  save(atlas_of(4), "out", "list") catch _ {}
 
   is_new_picture = io.read("out/v1/atlas.ppm").starts_with("P6\n4 4\n")
   expect io.read_text("out/v1/atlas.txt") == atlas_of(if is_new_picture { 4 } else { 2 }).index()
@@ -125,13 +150,13 @@ fn files_in(folder: Path) -> List<(Text, List<u8>)> {
 
 test "whatever is in the folder, a save changes no other atlas, and only a link can stop it" {
   (picture, index) = (each(Found.all), each(Found.all))
-  save(atlas_of(2), "out/v1")
+  save(atlas_of(2), "out/v1", "list")
   leave(picture, "atlas.ppm", "atlas.txt")
   leave(index, "atlas.txt", "atlas.ppm")
   older = files_in("out/v1")
 
   var is_saved = true
-  save(atlas_of(4), "out") catch io.Error { reason: :link, .. } { is_saved = false }
+  save(atlas_of(4), "out", "list") catch io.Error { reason: :link, .. } { is_saved = false }
 
   expect files_in("out/v1") == older
   if is_saved {
@@ -146,24 +171,24 @@ test "whatever is in the folder, a save changes no other atlas, and only a link 
 fn mode_of(path: Path) -> Int? { file_details.metadata(path, follow: false)?.mode }
 
 test "a private index stays private" {
-  save(atlas_of(2), "out")
+  save(atlas_of(2), "out", "list")
   file_details.chmod("out/atlas.txt", 0o600)
-  save(atlas_of(4), "out")
+  save(atlas_of(4), "out", "list")
   expect mode_of("out/atlas.txt") == 0o600
 }
 
 test "both files keep their permissions, and neither changes if one is read-only" {
   modes = [0o600, 0o640, 0o664, 0o666, 0o400, 0o444]
   (picture_mode, index_mode) = (each(modes), each(modes))
-  save(atlas_of(2), "out")
+  save(atlas_of(2), "out", "list")
   file_details.chmod("out/atlas.ppm", picture_mode)
   file_details.chmod("out/atlas.txt", index_mode)
 
   if (picture_mode & index_mode & 0o200) != 0 {
-    save(atlas_of(4), "out")
+    save(atlas_of(4), "out", "list")
     expect has_picture(atlas_of(4)) and has_index(atlas_of(4))
   } else {
-    expect save(atlas_of(4), "out") fails io.Error { reason: :denied, .. }
+    expect save(atlas_of(4), "out", "list") fails io.Error { reason: :denied, .. }
     expect has_picture(atlas_of(2)) and has_index(atlas_of(2))
   }
 
@@ -172,15 +197,15 @@ test "both files keep their permissions, and neither changes if one is read-only
 
 test "each page keeps its permissions, and nothing changes if one is read-only" {
   (number, mode) = (each(0..3), each(0o600, 0o664, 0o444))
-  save(pages_of(3, 2), "out")
+  save(pages_of(3, 2), "out", "list")
   file_details.chmod("out/atlas-{number}.ppm", mode)
   before = files_in("out")
 
   if mode == 0o444 {
-    expect save(pages_of(3, 4), "out") fails io.Error { reason: :denied, .. }
+    expect save(pages_of(3, 4), "out", "list") fails io.Error { reason: :denied, .. }
     expect files_in("out") == before
   } else {
-    save(pages_of(3, 4), "out")
+    save(pages_of(3, 4), "out", "list")
     expect has_picture(pages_of(3, 4)) and has_index(pages_of(3, 4))
   }
 
@@ -188,9 +213,63 @@ test "each page keeps its permissions, and nothing changes if one is read-only" 
 }
 
 test "nothing changes if a later page is a link" {
-  save(pages_of(2, 2), "out")
+  save(pages_of(2, 2), "out", "list")
   file_details.make_symlink("atlas-0.ppm", "out/atlas-2.ppm")
   before = files_in("out")
-  expect save(pages_of(3, 4), "out") fails io.Error { reason: :link, .. }
+  expect save(pages_of(3, 4), "out", "list") fails io.Error { reason: :link, .. }
   expect files_in("out") == before
+}
+
+fn some_set(count: Int) -> PageSet {
+  if count == 0 { atlas_of(2) } else { pages_of(count, 2) }
+}
+
+test "a save removes the old index's pictures that it doesn't need, and no other file" {
+  (earlier, later) = (some_set(each(0..4)), some_set(each(0..4)))
+  save(earlier, "out", "list")
+  own = ["atlas-00.ppm", "atlas-3.ppm", "atlas-7.ppm", "notes"]
+  for name in own { io.save("out/{name}", "mine") }
+
+  save(later, "out", "list")
+  expect io.list_names("out")
+    == (files_of(later).map(file => file.0) + ["atlas.txt"] + own.map(name => copy name)).sorted()
+  expect own.all(name => has_file(name, "mine"))
+}
+
+test "an index that's missing or can't be understood describes nothing" {
+  save(pages_of(2, 2), "out", "list")
+  match each(0..4) {
+    0 => io.remove("out/atlas.txt")
+    1 => io.save("out/atlas.txt", "pages 2 0\n")
+    2 => io.save("out/atlas.txt", concat([pages_of(2, 2).index(), [0xff]]))
+    else => file_details.chmod("out/atlas.txt", 0o200)
+  }
+
+  save(atlas_of(4), "out", "list")
+  expect has_picture(atlas_of(4)) and has_picture(pages_of(2, 2))
+}
+
+test "a stale page that's already gone doesn't stop a save" {
+  save(pages_of(3, 2), "out", "list")
+  io.remove("out/atlas-1.ppm")
+  save(atlas_of(4), "out", "list")
+  expect io.list_names("out") == ["atlas.ppm", "atlas.txt"]
+}
+
+test "nothing changes if a stale picture is read-only, a link or the list" {
+  earlier = some_set(each(0, 3))
+  save(earlier, "out", "list")
+  stale: Path = "out/{files_of(earlier)[earlier.pictures.size - 1].0}"
+  before = files_in("out")
+
+  expect save(pages_of(1, 4), "out", stale) fails WouldRemoveList {}
+  file_details.chmod(stale, 0o444)
+  expect save(pages_of(1, 4), "out", "list") fails io.Error { reason: :denied, .. }
+  expect files_in("out") == before
+
+  io.remove(stale)
+  file_details.make_symlink("atlas.txt", stale)
+  with_link = files_in("out")
+  expect save(pages_of(1, 4), "out", "list") fails io.Error { reason: :link, .. }
+  expect files_in("out") == with_link
 }

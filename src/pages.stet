@@ -21,9 +21,9 @@ pub fn PageSet.new(take pictures: List<Atlas>, padding: Padding, max_size: MaxSi
   PageSet { pictures, padding, max_size }
 }
 
-const atlas_name = "atlas.ppm"
+pub const atlas_name = "atlas.ppm"
 
-fn page_name(number: Int) -> Text { "atlas-{number}.ppm" }
+pub fn page_name(number: Int) -> Text { "atlas-{number}.ppm" }
 
 // Returns the names of a set's files, apart from the index, in the order of its pictures.
 pub fn picture_names(count: Int, max_size: MaxSize?) -> List<Text> {

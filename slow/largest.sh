@@ -16,3 +16,9 @@ build() {
 
 build 'beach sand 16384 16384 black white' 2
 build 'dot clouds 1 1 black white' 16384
+
+# Two large tiles that can't share a page of the size that most graphics cards take.
+printf 'a sand 8192 8 black white\nb sand 8192 8 black white\n' > "$folder/list"
+"$PROGRAM" "$folder/list" "$folder" --max-size 16384
+[ "$(grep -c '^page ' "$folder/atlas.txt")" = 2 ]
+[ ! -e "$folder/atlas.ppm" ]

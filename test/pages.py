@@ -1,0 +1,93 @@
+#!/usr/bin/env python3
+"""Reads the built program's pages as a game would, and compares them with its single atlas."""
+import os
+import random
+import re
+import subprocess
+
+
+def run(*options):
+    command = [os.environ["PROGRAM"], "list", "out", *map(str, options)]
+    return subprocess.run(command, capture_output=True, text=True)
+
+
+def read_picture(name, width, height):
+    with open(f"out/{name}", "rb") as file:
+        *header, pixels = file.read().split(b"\n", 3)
+    assert header == [b"P6", f"{width} {height}".encode(), b"255"]
+    assert len(pixels) == 3 * width * height
+    return [pixels[3 * width * y:3 * width * (y + 1)] for y in range(height)]
+
+
+def read_folder(padding):
+    """Returns the pictures, and each level's page, padded square and padded pixels."""
+    with open("out/atlas.txt") as file:
+        header, *lines = [line.split() for line in file if not line.startswith("#")]
+    if header[0] == "atlas":
+        sizes = {"atlas.ppm": header[1:3]}
+        lines = [line + ["0"] for line in lines]
+    else:
+        count = int(header[1])
+        assert [line[:2] for line in lines[:count]] == [["page", str(n)] for n in range(count)]
+        sizes = {f"atlas-{line[1]}.ppm": line[2:] for line in lines[:count]}
+        lines = lines[count:]
+    assert header[-1] == str(padding)
+
+    # Every run is into one folder, so this finds any page that's stale.
+    assert set(os.listdir("out")) == {"atlas.txt", *sizes}
+    pictures = [read_picture(name, *map(int, size)) for name, size in sizes.items()]
+
+    levels = {}
+    for _, name, *numbers in lines:
+        level, x, y, size, page = map(int, numbers)
+        left, top, side = x - padding, y - padding, size + 2 * padding
+        pixels = [row[3 * left:3 * (left + side)] for row in pictures[page][top:top + side]]
+        levels[name, level] = (page, (left, top, side), pixels)
+    assert len(levels) == len(lines) and list(levels) == sorted(levels)
+    return pictures, levels
+
+
+def check_page(rows, squares, limit):
+    width, height = len(rows[0]) // 3, len(rows)
+    assert max(width, height) <= limit
+    taken = {
+        (left + x, top + y) for left, top, side in squares for x in range(side) for y in range(side)
+    }
+    assert len(taken) == sum(side * side for _, _, side in squares), "levels overlap"
+    xs, ys = zip(*taken)
+    assert (min(xs), min(ys), max(xs) + 1, max(ys) + 1) == (0, 0, width, height)
+
+
+def check(textures, padding, limit):
+    with open("list", "w") as file:
+        for seed, (name, (size, group)) in enumerate(textures.items()):
+            ending = f"group={group}" if group else ""
+            print(name, "moss", size, 1, f"navy white seed={seed}", ending, file=file)
+    assert run("-p", padding).returncode == 0
+    [whole], expected = before = read_folder(padding)
+
+    result = run("-p", padding, "--max-size", limit)
+    if result.returncode == 2:
+        assert read_folder(padding) == before
+        limit = int(re.search(r"--max-size (\d+)$", result.stderr)[1])
+        result = run("-p", padding, "--max-size", limit)
+    assert result.returncode == 0, result.stderr
+
+    pictures, levels = read_folder(padding)
+    assert list(levels) == list(expected)
+    page_of = {}
+    for (name, level), (page, _, pixels) in levels.items():
+        assert pixels == expected[name, level][2], f"{name} looks different on its page"
+        assert page_of.setdefault(textures[name][1] or name, page) == page, f"{name} is split off"
+    for number, rows in enumerate(pictures):
+        check_page(rows, [square for page, square, _ in levels.values() if page == number], limit)
+    if max(len(whole), len(whole[0]) // 3) <= limit:
+        assert (pictures, levels) == before
+
+
+rng = random.Random(1)
+for _ in range(60):
+    groups = rng.choice([[None], [None, None, "cave", "sky"], [f"group-{n}" for n in range(9)]])
+    names = [f"tile-{n}" for n in range(rng.randint(1, 40))]
+    textures = {name: (1 << rng.randint(0, 5), rng.choice(groups)) for name in names}
+    check(textures, rng.choice([0, 1, 2, 5]), rng.randint(1, 160))

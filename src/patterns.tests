@@ -69,3 +69,9 @@ test "a higher period has more features" {
   expect crossings(render(gray_texture(kind, 128, 8, 0)))
     > crossings(render(gray_texture(kind, 128, 2, 0)))
 }
+
+test "a seed's top four bits only count for stone, and its other bits for every kind" {
+  (kind, bit) = (each(Kind.all), each(0..64))
+  (one, other) = (gray_texture(kind, 8, 3, 7), gray_texture(kind, 8, 3, 7 ^ (u64(1) << bit)))
+  expect (render(one).rows == render(other).rows) == (bit >= 60 and kind is not :stone)
+}

@@ -30,6 +30,15 @@ pub spec fn are_placed(blocks: [Block], limit: Int) -> Bool {
   }
 }
 
+// Each gap is on the page, and clear of the blocks and of the other gaps.
+spec fn are_free(gaps: [Rectangle], blocks: [Block], limit: Int) -> Bool {
+  every i in 0..gaps.size {
+    gaps[i].is_within(limit)
+      and (every block in blocks { gaps[i].is_apart_from(block.bounds) })
+      and every j in 0..gaps.size { i == j or gaps[i].is_apart_from(gaps[j]) }
+  }
+}
+
 // Places the runs in order, so the largest should come first. Returns none if it finds no room.
 pub fn fit(runs: [Run], limit: MaxSize) -> List<Block>? {
   claim if result is some(blocks) { are_placed(blocks, limit) }
@@ -37,8 +46,12 @@ pub fn fit(runs: [Run], limit: MaxSize) -> List<Block>? {
   var blocks = List<Block>()
   var gaps: List<Rectangle> = [Rectangle { left: 0, top: 0, right: limit, bottom: limit }]
   for run in runs {
+    invariant are_placed(blocks, limit) and are_free(gaps, blocks, limit)
+
     var unplaced = run.count
     while unplaced > 0 {
+      invariant are_placed(blocks, limit) and are_free(gaps, blocks, limit)
+
       gap = gaps.swap_remove(try thinnest_for(run.side, gaps))
       columns = min(unplaced, gap.width() / run.side)
       rows = min(unplaced / columns, gap.height() / run.side)

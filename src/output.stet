@@ -21,6 +21,17 @@ pub data WouldRemoveList {}
 // change, and the new one comes last. A save that's cut short may leave no index, but never a wrong
 // one.
 pub fn save(packed: PageSet, path: Path, list_file: Path) {
+  // Of the user's files, it only removes the index, and the pictures that only the old one
+  // described.
+  claim before io.Folder.remove(_, name, _) {
+    name == index_name or name == drafts_name or any read_index returned text {
+      old_index.pictures_in(text).has(name)
+        and not pages.picture_names(packed.pictures.size, packed.max_size).has(name)
+    }
+  }
+
+  claim before io.Folder.remove_tree(_, name, _) { name == drafts_name }
+
   // A Folder follows no link, which could lead to a picture that has another index beside it.
   folder = io.Folder.open_or_create(path)
   _lock = folder.lock()

@@ -1,5 +1,5 @@
 // Lays out squares in one rectangle.
-import ./blocks { Block, Run }
+import ./blocks { Block, Rectangle, Run }
 
 pub type Side = Int where it > 0
 
@@ -83,12 +83,35 @@ fn fill_blocks(placed: [Block], limit: MaxSize) -> Layout {
   claim result.width <= limit and result.height <= limit
 
   var squares = List<Square>(), width = 0, height = 0
-  for block in placed {
+  for at, block in placed {
+    invariant every square in squares {
+      every later in placed[at..] { square.is_outside(later.bounds) }
+    }
+
+    invariant every i in 0..squares.size {
+      every j in 0..i { squares[i].is_apart_from(squares[j]) }
+    }
+
     Block { bounds, side } = block
     width = max(width, bounds.right)
     height = max(height, bounds.bottom)
     var x = bounds.left, y = bounds.top
     while x + side <= bounds.right and y + side <= bounds.bottom {
+      invariant bounds.left <= x and bounds.top <= y
+      invariant every square in squares {
+        every later in placed[at + 1..] { square.is_outside(later.bounds) }
+      }
+
+      invariant every square in squares {
+        square.is_outside(bounds)
+          or square.y + square.side <= y
+          or square.y + square.side <= y + side and square.x + square.side <= x
+      }
+
+      invariant every i in 0..squares.size {
+        every j in 0..i { squares[i].is_apart_from(squares[j]) }
+      }
+
       squares.push(Square { x, y, side })
       x += side
       if x + side > bounds.right {
@@ -99,6 +122,10 @@ fn fill_blocks(placed: [Block], limit: MaxSize) -> Layout {
   }
 
   Layout { width, height, squares }
+}
+
+spec fn Square.is_outside(self, bounds: Rectangle) -> Bool {
+  @x + @side <= bounds.left or bounds.right <= @x or @y + @side <= bounds.top or bounds.bottom <= @y
 }
 
 // Favors layouts that are both small and nearly square, since a graphics card limits each side.

@@ -24,6 +24,9 @@ pub fn TooLarge.message(self) -> Text {
 
 // Returns the textures of each page. `packing.pack_within` has room for each page's levels.
 pub fn split(list: [Texture], padding: Padding, max_size: MaxSize?) -> List<List<Texture>> {
+  claim if max_size is none { succeeds and result.size == 1 and result[0] == list }
+  claim if succeeds and list.size > 0 { is_split(result, list) }
+
   limit = max_size else return [copy list]
   if load_of(list).usual_side(padding) <= limit { return [copy list] }
 
@@ -33,10 +36,67 @@ pub fn split(list: [Texture], padding: Padding, max_size: MaxSize?) -> List<List
     fail TooLarge { bundle: pile.bundles[0], working_limit: working_limit(piles, padding, limit) }
   }
 
-  page_of = deal(piles, padding, limit)
-  by_name
-    .group_by(texture => page_of.get(bundle_of(texture)) else panic("each bundle is dealt"))
-    .values()
+  gather(by_name, deal(piles, padding, limit))
+}
+
+// Each texture is on one page, with the rest of its group. A page has nothing else, and isn't
+// empty.
+spec fn is_split(pages: [List<Texture>], list: [Texture]) -> Bool {
+  pages.sum(page => page.size) == list.size
+    and (every texture in list {
+      any page in pages { page.has(texture) }
+    })
+    and (every page in pages {
+      page.size > 0 and every texture in page { list.has(texture) }
+    })
+    and every i in 0..pages.size {
+      every j in 0..i { share_nothing(pages[i], pages[j]) }
+    }
+}
+
+spec fn share_nothing(one: [Texture], other: [Texture]) -> Bool {
+  every a in one {
+    every b in other { a != b and (a.group is none or a.group != b.group) }
+  }
+}
+
+// Returns the pages in the order of their first textures. Its claim holds whatever `page_of` says,
+// so `deal` needs no proof.
+fn gather(list: [Texture], page_of: Map<Bundle, Int>) -> List<List<Texture>> {
+  claim is_split(result, list)
+
+  pages = list.group_by(texture => page_for(texture, page_of))
+  proof sum_by_groups(list, texture => page_for(texture, page_of), pages, _ => 1)
+  prove pages.values().sum(page => page.size) == list.size
+  prove every number, page in pages {
+    every texture in page { list.has(texture) and page_for(texture, page_of) == number }
+  }
+
+  prove every texture in list {
+    pages.get(page_for(texture, page_of)) is some(page) and page.has(texture)
+  }
+
+  prove every texture in list {
+    any page in pages.values() { page.has(texture) }
+  }
+
+  prove every page in pages.values() {
+    page.size > 0 and every texture in page { list.has(texture) }
+  }
+
+  prove every i in 0..pages.size {
+    every texture in pages.values()[i] { page_for(texture, page_of) == pages.keys()[i] }
+  }
+
+  prove every i in 0..pages.size {
+    every j in 0..i { share_nothing(pages.values()[i], pages.values()[j]) }
+  }
+
+  pages.values()
+}
+
+fn page_for(texture: Texture, page_of: Map<Bundle, Int>) -> Int {
+  page_of.get(bundle_of(texture)) else panic("each bundle is dealt")
 }
 
 // The sizes of a level are 2 to the power of 0, 1 and so on, up to `tiles.max_size`.

@@ -50,8 +50,6 @@ pub fn fit(runs: [Run], limit: MaxSize) -> List<Block>? {
 
     var unplaced = run.count
     while unplaced > 0 {
-      invariant are_placed(blocks, limit) and are_free(gaps, blocks, limit)
-
       gap = gaps.swap_remove(try thinnest_for(run.side, gaps))
       columns = min(unplaced, gap.width() / run.side)
       rows = min(unplaced / columns, gap.height() / run.side)

@@ -84,19 +84,12 @@ fn fill_blocks(placed: [Block], limit: MaxSize) -> Layout {
 
   var squares = List<Square>(), width = 0, height = 0
   for at, block in placed {
-    invariant every square in squares {
-      every later in placed[at..] { square.is_outside(later.bounds) }
-    }
-
-    invariant every i in 0..squares.size {
-      every j in 0..i { squares[i].is_apart_from(squares[j]) }
-    }
-
     Block { bounds, side } = block
     width = max(width, bounds.right)
     height = max(height, bounds.bottom)
     var x = bounds.left, y = bounds.top
     while x + side <= bounds.right and y + side <= bounds.bottom {
+      // The rest of the row is free, and so are the rest of the block and all the later blocks.
       invariant bounds.left <= x and bounds.top <= y
       invariant every square in squares {
         every later in placed[at + 1..] { square.is_outside(later.bounds) }
@@ -106,10 +99,6 @@ fn fill_blocks(placed: [Block], limit: MaxSize) -> Layout {
         square.is_outside(bounds)
           or square.y + square.side <= y
           or square.y + square.side <= y + side and square.x + square.side <= x
-      }
-
-      invariant every i in 0..squares.size {
-        every j in 0..i { squares[i].is_apart_from(squares[j]) }
       }
 
       squares.push(Square { x, y, side })

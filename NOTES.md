@@ -41,6 +41,7 @@
 - A texture or group whose own atlas is within the limit is never refused. A refusal comes before
   any rendering, and the limit that it suggests works, but may not be the lowest that does.
 - Padding that's wider than a level goes on repeating that level.
+- The summary's count of pages has commas, as its count of levels does, but its limit has none.
 - The index is sorted by name, and then by level.
 - In the list, a comment takes a whole line, since a color also begins with #. After a texture's
   colors, a word such as `#bad` or `#123` is one more color.

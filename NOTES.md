@@ -1,13 +1,10 @@
 # Notes
 
 ## Open questions about the spec
-- **Should a save that's cut short remember the old pages?** It may leave no index, and a missing
-  index describes nothing. So the next save can't tell old pages from the user's own files, and
-  leaves any that it doesn't replace. To make that rare, every new file is written in full before
-  the old index goes.
-- **When can an old index be understood?** It's read as: every line but comments and blank ones is
-  one that the builder could write, in its place, and each of the pages that it counts has its line.
-  Any other index describes nothing, and so does one that the user may write but not read.
+- **What if `--max-size` isn't a power of two, with `--power-of-two`?** A page that's rounded up
+  could pass the limit, against rule 8. So the pages are filled only up to the largest power of two
+  within it, and a limit of 200 acts as 128. That can take more pages, or refuse a texture that fits
+  without the option. The summary still gives the limit as it was asked for.
 
 ## Rules that must always hold
 1. A texture repeats with no seam, at every mip level.
@@ -23,6 +20,8 @@
    and no page is wider or taller than the limit.
 9. A level and its padding have the same pixels on a page as they have without `--max-size`.
 10. A save removes only the pictures that the old index described and the new one doesn't.
+11. With `--power-of-two`, both sides of every saved picture are powers of two.
+12. A level and its padding have the same pixels with `--power-of-two` as without it.
 
 ## Other rules that a user would notice
 - The same list and options always give the same files. A texture's look doesn't depend on its name,
@@ -33,8 +32,9 @@
 - Names of textures and of groups are compared byte for byte. A group may have a texture's name, and
   that doesn't put the texture in it.
 - Mip levels are averaged in linear light, and the PPM is in sRGB. So a game should load it as sRGB.
-- The atlas or a page is only as large as its contents need, so its sides needn't be powers of two.
-  Unused pixels are black, and no page is empty.
+- The atlas or a page is only as large as its contents need. With `--power-of-two`, each side is the
+  smallest power of two that holds them. Unused pixels are black, and no page is empty.
+- A picture is within the limit if its size as saved is, after any rounding up.
 - If the atlas without `--max-size` is within the limit, it's the one page, with the same places.
   Otherwise the pages don't depend on the list's order, and are numbered by their first names.
 - Small textures fill the room beside large ones. The pages are few, but may not be the fewest.
@@ -54,7 +54,9 @@
 - Each file keeps its permissions when it's replaced.
 - A save that's cut short leaves whole pictures, old or new. It may leave no index, but never one
   beside a picture that's wrong or missing. The next index is then a new file, with the usual
-  permissions.
+  permissions, and that save leaves any old pages that it doesn't replace.
+- An old index describes nothing if it has a line that the builder couldn't have written there,
+  apart from comments and blank ones, if it lacks a page's line, or if the user may not read it.
 - A save writes its files in the hidden folder .atlas-drafts first. If it's killed, the next save
   clears that away.
 - Two runs into one folder take turns to save.

@@ -1,6 +1,7 @@
 // One picture that holds many tiles, and the index of where they are.
 import ./light { Pixel }
 import ./packing { MaxSize, Square }
+import ./rounding { Rounding }
 import ./tiles { Tile }
 
 pub type Padding = Int where 0 <= it <= tiles.max_size
@@ -63,7 +64,12 @@ const background = Pixel { red: 0, green: 0, blue: 0 }
 
 // Packs and paints the sprites. They take the least room if the largest come first. With a limit,
 // they have to be in that order, and be a page that `paging.split` chose.
-pub fn Atlas.new(sprites: [Sprite], padding: Padding, max_size: MaxSize? = none) -> Atlas {
+pub fn Atlas.new(
+  sprites: [Sprite],
+  padding: Padding,
+  max_size: MaxSize? = none,
+  rounding: Rounding = :exact,
+) -> Atlas {
   claim result.is_within(max_size)
   claim result.padding == padding and result.entries.size == sprites.size
   claim every i in 0..sprites.size { describes(result.entries[i], sprites[i]) }
@@ -72,17 +78,19 @@ pub fn Atlas.new(sprites: [Sprite], padding: Padding, max_size: MaxSize? = none)
   }
 
   sides = sprites.map(sprite => packing.Side(sprite.tile.size + 2 * padding))
-  layout = packing.pack_within(sides, max_size) else panic("a page has room for its levels")
+  room = max_size.map(limit => rounding.down(limit))
+  layout = packing.pack_within(sides, room) else panic("a page has room for its levels")
+  (width, height) = (rounding.up(layout.width), rounding.up(layout.height))
   entries = List.filled_by(sprites.size, i => entry_in(layout.squares[i], sprites[i], padding))
-  var rows = List.filled(layout.height, List.filled(layout.width, background))
+  var rows = List.filled(height, List.filled(width, background))
   for i, sprite in sprites {
-    invariant has_size(rows, layout.width, layout.height)
+    invariant has_size(rows, width, height)
     invariant every j in 0..i { shows(rows, entries[j], sprites[j].tile, padding) }
 
     paint(edit rows, entries[i], sprite.tile, padding)
   }
 
-  Atlas { width: layout.width, height: layout.height, padding, entries, rows }
+  Atlas { width, height, padding, entries, rows }
 }
 
 fn entry_in(square: Square, sprite: Sprite, padding: Padding) -> Entry {

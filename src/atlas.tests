@@ -41,3 +41,24 @@ test "a PPM has its header, and then each row's red, green and blue" {
   atlas.write_ppm(piece => file.extend(piece))
   expect file == concat(["P6\n2 3\n255\n", "a12b12", "c12d12", "e12", [0, 0, 0]])
 }
+
+test "rounding up adds black at the right and the bottom, and moves nothing" {
+  sprites = [lettered("a", 0, ["abcd", "efgh", "ijkl", "mnop"])]
+  atlas = Atlas(sprites, 1, rounding: :power_of_two)
+  expect atlas.letters() == [
+    "pmnopm..", "dabcda..", "hefghe..", "lijkli..", "pmnopm..", "dabcda..", "........", "........",
+  ]
+  expect atlas.index() == Atlas(sprites, 1).index().replace("atlas 6 6 1", "atlas 8 8 1")
+}
+
+test "each side is rounded on its own" {
+  sprites = [lettered("a", 0, ["ab", "cd"]), lettered("a", 1, ["e"])]
+  expect Atlas(sprites, 0, rounding: :power_of_two).letters() == ["ab", "cd", "e.", ".."]
+}
+
+test "a layout that would be rounded up past the limit gives way to one that isn't" {
+  dots = ["a", "b", "c"].map(name => lettered(name, 0, [name]))
+  expect Atlas(dots, 0, 3).letters() == ["a", "b", "c"]
+  expect Atlas(dots, 0, 3, :power_of_two).letters() == ["ab", "c."]
+  expect Atlas(dots, 0, 4, :power_of_two).letters() == ["a", "b", "c", "."]
+}

@@ -2,6 +2,7 @@
 import ./atlas { Padding }
 import ./blocks { Run }
 import ./packing { MaxSize, Side }
+import ./rounding { Rounding }
 import ./textures { Texture }
 
 // What can't be split between pages: a group, or a texture that isn't in one.
@@ -22,18 +23,27 @@ pub fn TooLarge.message(self) -> Text {
   "{what} doesn't fit on a page, but the whole list builds with --max-size {@working_limit}"
 }
 
-// Returns the textures of each page. `packing.pack_within` has room for each page's levels.
-pub fn split(list: [Texture], padding: Padding, max_size: MaxSize?) -> List<List<Texture>> {
+// Returns the textures of each page. `packing.pack_within` has room for each page's levels, even
+// when the limit is rounded down.
+pub fn split(
+  list: [Texture],
+  padding: Padding,
+  max_size: MaxSize?,
+  rounding: Rounding = :exact,
+) -> List<List<Texture>> {
   claim if max_size is none { succeeds and result.size == 1 and result[0] == list }
   claim if succeeds and list.size > 0 { is_split(result, list) }
 
-  limit = max_size else return [copy list]
+  limit = rounding.down(max_size else return [copy list])
   if load_of(list).usual_side(padding) <= limit { return [copy list] }
 
   by_name = list.sorted_by(texture => texture.name[..])
   piles = piles_of(by_name, padding)
   if piles.first_where(pile => not pile.fits_alone(padding, limit)) is some(pile) {
-    fail TooLarge { bundle: pile.bundles[0], working_limit: working_limit(piles, padding, limit) }
+    fail TooLarge {
+      bundle: pile.bundles[0],
+      working_limit: working_limit(piles, padding, rounding, limit),
+    }
   }
 
   gather(by_name, deal(piles, padding, limit))
@@ -160,9 +170,11 @@ fn Pile.fits_alone(self, padding: Padding, limit: MaxSize) -> Bool {
 }
 
 // Returns a limit at which every bundle fits, given one that's too low.
-fn working_limit(piles: [Pile], padding: Padding, too_low: MaxSize) -> MaxSize {
+fn working_limit(piles: [Pile], padding: Padding, rounding: Rounding, too_low: MaxSize) -> MaxSize {
   enough = piles.map(pile => pile.load.usual_side(padding)).max() else panic("a pile didn't fit")
-  bisect(enough, too_low, limit => piles.all(pile => pile.fits_alone(padding, limit)))
+  bisect(rounding.up(enough), too_low, limit => {
+    piles.all(pile => pile.fits_alone(padding, rounding.down(limit)))
+  })
 }
 
 // A page that's being filled.

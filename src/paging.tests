@@ -133,3 +133,45 @@ test "nor is one that only fits in its usual layout" {
   expect not load_of(list).fits(3, 32) and load_of(list).usual_side(3) == 32
   check_pages(list + many(5, 1), 3, 32)
 }
+
+test "pages that will be rounded up are filled to the last power of two within the limit" {
+  list = many(2, 64)
+  expect split(list, 2, each(136, 255)).size == 1
+  expect split(list, 2, each(128, 136, 255), :power_of_two).size == 2
+  expect split(list, 2, each(256, Int.max_value()), :power_of_two).size == 1
+}
+
+test "a texture that would be rounded up past the limit is refused" {
+  expect split(many(1, 64), 2, each(1, 104, 127), :power_of_two) fails TooLarge {
+    bundle: :texture("64-0"),
+    working_limit: 128,
+  }
+}
+
+test "with rounding, any list has room on its rounded pages, or is told a limit that works" (
+  first: Choice,
+  rest: List<Choice>,
+  padding: Thin,
+  limit: Limit,
+) {
+  list = list_of([first] + rest)
+  check_rounded_pages(list, padding, limit) catch TooLarge(refusal) {
+    members = list.filter(texture => bundle_of(texture) == refusal.bundle)
+    expect packing.pack(sides_of(members, padding)).longer_side() > last_power_of_two(limit)
+    expect refusal.working_limit > limit and refusal.working_limit.is_power_of_two()
+    check_rounded_pages(list, padding, refusal.working_limit)
+  }
+}
+
+fn check_rounded_pages(list: [Texture], padding: Padding, limit: MaxSize) {
+  pages = split(list, padding, limit, :power_of_two)
+  expect pages == split(list, padding, last_power_of_two(limit))
+  check_pages(list, padding, last_power_of_two(limit))
+}
+
+// Worked out without a Rounding.
+fn last_power_of_two(limit: MaxSize) -> MaxSize {
+  var power = 1
+  while 2 * power <= limit { power *= 2 }
+  power
+}

@@ -5,6 +5,7 @@ import ./mips
 import ./packing { MaxSize }
 import ./pages { PageSet }
 import ./patterns
+import ./rounding { Rounding }
 import ./seams
 import ./textures { Texture }
 import ./tiles { Tile }
@@ -16,7 +17,12 @@ pub fn SeamFound.message(self) -> Text {
 }
 
 // Builds a picture for each of the lists that `paging.split` returned.
-pub fn build_pages(lists: [List<Texture>], padding: Padding, max_size: MaxSize?) -> PageSet {
+pub fn build_pages(
+  lists: [List<Texture>],
+  padding: Padding,
+  max_size: MaxSize?,
+  rounding: Rounding,
+) -> PageSet {
   require max_size is not none or lists.size == 1
 
   claim if fails { build failed _ }
@@ -31,11 +37,16 @@ pub fn build_pages(lists: [List<Texture>], padding: Padding, max_size: MaxSize?)
   }
 
   var pictures = List<Atlas>()
-  for list in lists { pictures.push(build(list, padding, max_size)) }
+  for list in lists { pictures.push(build(list, padding, max_size, rounding)) }
   PageSet(pictures, padding, max_size)
 }
 
-pub fn build(list: [Texture], padding: Padding, max_size: MaxSize? = none) -> Atlas {
+pub fn build(
+  list: [Texture],
+  padding: Padding,
+  max_size: MaxSize? = none,
+  rounding: Rounding = :exact,
+) -> Atlas {
   claim if succeeds { result.padding == padding and result.is_within(max_size) }
 
   // Nothing but the seam check can refuse a list.
@@ -71,7 +82,7 @@ pub fn build(list: [Texture], padding: Padding, max_size: MaxSize? = none) -> At
   }
 
   sprites.sort_by(sprite => -sprite.tile.size)
-  Atlas(sprites, padding, max_size)
+  Atlas(sprites, padding, max_size, rounding)
 }
 
 fn levels_of(texture: Texture) -> List<Tile<Rgb>> {

@@ -90,7 +90,7 @@ test "without a limit, groups change nothing" {
 }
 
 fn paged(text: Str, max_size: MaxSize?) -> PageSet {
-  build_pages(paging.split(textures.parse_list(text), 2, max_size), 2, max_size)
+  build_pages(paging.split(textures.parse_list(text), 2, max_size), 2, max_size, :exact)
 }
 
 const mixed =

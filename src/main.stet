@@ -1,4 +1,4 @@
-// atlas LIST FOLDER [--padding N] [--max-size N]
+// atlas LIST FOLDER [--padding N] [--max-size N] [--power-of-two]
 import cli
 import io
 import system
@@ -8,6 +8,7 @@ import ./output
 import ./packing { MaxSize }
 import ./pages { PageSet }
 import ./paging
+import ./rounding { Rounding }
 import ./textures
 
 // The only thing that's ever saved is an atlas that was built, and so checked, in this run.
@@ -24,26 +25,33 @@ data Options {
   folder: cli.File,
   padding: Padding = 2,  // pixels on each side of each level
   max_size: MaxSize?,    // save pages of at most N by N pixels: atlas-0.ppm and so on
+  power_of_two: Bool,    // add black to each picture, until its sides are powers of two
 }
 
 Options is cli.Cli {
   list as "LIST", folder as "FOLDER", padding as "-p --padding", max_size as "--max-size N"
 }
 
+fn Options.rounding(self) -> Rounding {
+  if @power_of_two { :power_of_two } else { :exact }
+}
+
 // The ways that a run can fail. Each one holds the message for the user.
 type Failure = seam(Text) | bad_input(Text) | write_failed(Text)
 
 fn run(options: Options) {
-  // The atlas is built from the whole list, with the padding and the limit that were asked for.
-  claim before paging.split(list, padding, max_size) {
+  // The atlas is built from the whole list, with the options that were asked for.
+  claim before paging.split(list, padding, max_size, rounding) {
     padding == options.padding
       and max_size == options.max_size
+      and (rounding is :power_of_two) == options.power_of_two
       and any textures.parse_list returned parsed { list == parsed }
   }
 
-  claim before builder.build_pages(lists, padding, max_size) {
+  claim before builder.build_pages(lists, padding, max_size, rounding) {
     padding == options.padding
       and max_size == options.max_size
+      and (rounding is :power_of_two) == options.power_of_two
       and any paging.split returned split { lists == split }
   }
 
@@ -52,7 +60,7 @@ fn run(options: Options) {
   (list_file, folder) = (options.list.path(), options.folder.path())
   text = io.read_text(list_file) catch e { fail Failure.bad_input("{e}") }
   list = textures.parse_list(text) catch e { fail Failure.bad_input(e.message()) }
-  lists = paging.split(list, options.padding, options.max_size) catch e {
+  lists = paging.split(list, options.padding, options.max_size, options.rounding()) catch e {
     fail Failure.bad_input(e.message())
   }
 
@@ -65,7 +73,12 @@ fn run(options: Options) {
     fail Failure.bad_input("the atlas would replace the list of textures")
   }
 
-  packed = builder.build_pages(lists, options.padding, options.max_size) catch e {
+  packed = builder.build_pages(
+    lists,
+    options.padding,
+    options.max_size,
+    options.rounding(),
+  ) catch e {
     fail Failure.seam(e.message())
   }
 

@@ -200,3 +200,67 @@ test "two runs with different pages act as if one ran after the other" with scen
     () => check_concurrent("dots out --max-size 5", each("other out", "other out --max-size 99"))
   )
 }
+
+test "--power-of-two rounds up each side of the atlas" with scenarios {
+  with_tool(() => {
+    write_file("x", "wall stone 64 4 black white\n")
+    expect run_command("x out --power-of-two") == success(7, "an atlas of 128 by 128")
+    write_file("x", "patch moss 16 2 black green\n")
+    expect run_command("x out --power-of-two") == success(5, "an atlas of 32 by 64")
+    expect run_command("--power-of-two two out") == success(14, "an atlas of 256 by 128")
+    expect run_command("two out") == success(14, "an atlas of 136 by 104")
+  })
+}
+
+test "a side of 1 is a power of two, and the padding counts toward a side" with scenarios {
+  with_tool(() => {
+    write_file("x", "dot clouds 1 1 blue white\n")
+    for (padding, side) in [(0, 1), (4, 16)] {
+      expect run_command("x out --power-of-two --padding {padding}") == CommandResult {
+        stdout: "checked 1 level, and found no seams\nsaved an atlas of {side} by {side} pixels\n",
+      }
+    }
+  })
+}
+
+test "the picture and its index both have the rounded size" with scenarios {
+  with_tool(() => {
+    expect run_command("flat out --padding 0 --power-of-two") == success(2, "an atlas of 2 by 4")
+    expect read_file("out/atlas.ppm") == "P6\n2 4\n255\n{"ABC".repeat(5)}{"\0\0\0".repeat(3)}"
+    expect read_file("out/atlas.txt")?.contains("\natlas 2 4 0\n") == true
+  })
+}
+
+test "--power-of-two takes no value, and is in the help" with scenarios {
+  with_tool(() => {
+    expect run_command("flat out --power-of-two=4").exit_code == 2
+    expect run_command("--help").stdout.contains("--power-of-two")
+  })
+}
+
+test "each page is rounded up on its own" with scenarios {
+  with_tool(() => {
+    expect run_command("two out --power-of-two --max-size 128")
+      == success(14, "2 pages of at most 128 by 128")
+    expect run_command("two out --power-of-two --max-size 256")
+      == success(14, "1 page of at most 256 by 256")
+
+    // Four of these fill a page, and the fifth has one to itself.
+    write_file("x", List.filled_by(5, n => "dot{n} sand 1 1 red tan\n").join(""))
+    expect run_command("x out --power-of-two --max-size 16 --padding 3").exit_code == 0
+    expect read_file("out/atlas.txt")?.contains("page 0 16 16\npage 1 8 8\n") == true
+    expect read_file_bytes("out/atlas-1.ppm")?.starts_with("P6\n8 8\n") == true
+  })
+}
+
+test "no page is rounded up past a limit that isn't a power of two" with scenarios {
+  with_tool(() => {
+    advice = "doesn't fit on a page, but the whole list builds with --max-size 128"
+    expect run_command("two out --power-of-two --max-size 104")
+      == refusal(2, "the texture 'floor' {advice}")
+    expect read_file("out/atlas.txt") is none
+    expect run_command("two out --power-of-two --max-size 200")
+      == success(14, "2 pages of at most 200 by 200")
+    expect read_file("out/atlas.txt")?.contains("page 0 128 128\npage 1 128 128\n") == true
+  })
+}

@@ -27,3 +27,8 @@ seq 40 | sed 's/.*/sky-& clouds 512 3 navy white seed=&/' > list
 "$PROGRAM" list built --max-size 4096 > out
 grep -qx 'saved 1 page of at most 4096 by 4096 pixels' out
 [ "$(ls -A built | paste -sd " " -)" = 'atlas-0.ppm atlas.txt' ]
+
+# Rounded up, that page is as large as the limit allows, and its file is whole.
+"$PROGRAM" list built --max-size 5000 --power-of-two > out
+grep -qx 'page 0 4096 4096' built/atlas.txt
+[ "$(tail -n +4 built/atlas-0.ppm | wc -c)" -eq $((3 * 4096 * 4096)) ]

@@ -1,5 +1,9 @@
 #!/usr/bin/env python3
-"""Reads the built program's pages as a game would, and compares them with its single atlas."""
+"""Reads the built program's pages as a game would, and compares them with its single atlas.
+
+It does so with and without --power-of-two.
+"""
+import math
 import os
 import random
 import re
@@ -47,7 +51,11 @@ def read_folder(padding):
     return pictures, levels
 
 
-def check_page(rows, squares, limit):
+def round_up(length):
+    return next(2 ** power for power in range(64) if 2 ** power >= length)
+
+
+def check_page(rows, squares, limit, is_rounded):
     width, height = len(rows[0]) // 3, len(rows)
     assert max(width, height) <= limit
     taken = {
@@ -55,10 +63,15 @@ def check_page(rows, squares, limit):
     }
     assert len(taken) == sum(side * side for _, _, side in squares), "levels overlap"
     xs, ys = zip(*taken)
-    assert (min(xs), min(ys), max(xs) + 1, max(ys) + 1) == (0, 0, width, height)
+    needed = max(xs) + 1, max(ys) + 1
+    assert (min(xs), min(ys)) == (0, 0)
+    assert (width, height) == (tuple(map(round_up, needed)) if is_rounded else needed)
+    for y, row in enumerate(rows):
+        unused = (row[3 * x:3 * x + 3] for x in range(width) if (x, y) not in taken)
+        assert not any(map(any, unused)), "an unused pixel isn't black"
 
 
-def check(textures, padding, limit):
+def check(textures, padding, limit, is_rounded):
     with open("list", "w") as file:
         for seed, (name, (size, group)) in enumerate(textures.items()):
             ending = f"group={group}" if group else ""
@@ -66,11 +79,19 @@ def check(textures, padding, limit):
     assert run("-p", padding).returncode == 0
     [whole], expected = before = read_folder(padding)
 
-    result = run("-p", padding, "--max-size", limit)
+    options = ["-p", padding]
+    if is_rounded:
+        options.append("--power-of-two")
+        assert run(*options).returncode == 0
+        [whole], levels = before = read_folder(padding)
+        assert levels == expected, "a level moved or changed"
+        check_page(whole, [square for _, square, _ in levels.values()], math.inf, is_rounded)
+
+    result = run(*options, "--max-size", limit)
     if result.returncode == 2:
         assert read_folder(padding) == before
         limit = int(re.search(r"--max-size (\d+)$", result.stderr)[1])
-        result = run("-p", padding, "--max-size", limit)
+        result = run(*options, "--max-size", limit)
     assert result.returncode == 0, result.stderr
 
     pictures, levels = read_folder(padding)
@@ -80,7 +101,8 @@ def check(textures, padding, limit):
         assert pixels == expected[name, level][2], f"{name} looks different on its page"
         assert page_of.setdefault(textures[name][1] or name, page) == page, f"{name} is split off"
     for number, rows in enumerate(pictures):
-        check_page(rows, [square for page, square, _ in levels.values() if page == number], limit)
+        squares = [square for page, square, _ in levels.values() if page == number]
+        check_page(rows, squares, limit, is_rounded)
     if max(len(whole), len(whole[0]) // 3) <= limit:
         assert (pictures, levels) == before
 
@@ -90,4 +112,6 @@ for _ in range(60):
     groups = rng.choice([[None], [None, None, "cave", "sky"], [f"group-{n}" for n in range(9)]])
     names = [f"tile-{n}" for n in range(rng.randint(1, 40))]
     textures = {name: (1 << rng.randint(0, 5), rng.choice(groups)) for name in names}
-    check(textures, rng.choice([0, 1, 2, 5]), rng.randint(1, 160))
+    padding, limit = rng.choice([0, 1, 2, 5]), rng.randint(1, 160)
+    for is_rounded in (False, True):
+        check(textures, padding, limit, is_rounded)

@@ -1,6 +1,6 @@
 // One picture that holds many tiles, and the index of where they are.
 import ./light { Pixel }
-import ./packing { MaxSize, Square }
+import ./packing { Layout, MaxSize, Side, Square }
 import ./rounding { Rounding }
 import ./tiles { Tile }
 
@@ -60,6 +60,16 @@ spec fn describes(entry: Entry, sprite: Sprite) -> Bool {
   entry.name == sprite.name and entry.level == sprite.level and entry.size == sprite.tile.size
 }
 
+// Each entry is where the layout has its square, and the picture is the layout, rounded up.
+spec fn follows(packed: Atlas, layout: Layout, rounding: Rounding) -> Bool {
+  packed.width == rounding.up(layout.width)
+    and packed.height == rounding.up(layout.height)
+    and every i, entry in packed.entries {
+      entry.x == layout.squares[i].x + packed.padding
+        and entry.y == layout.squares[i].y + packed.padding
+    }
+}
+
 const background = Pixel { red: 0, green: 0, blue: 0 }
 
 // Packs and paints the sprites. They take the least room if the largest come first. With a limit,
@@ -71,13 +81,18 @@ pub fn Atlas.new(
   rounding: Rounding = :exact,
 ) -> Atlas {
   claim result.is_within(max_size)
+  claim rounding.allows(result.width) and rounding.allows(result.height)
   claim result.padding == padding and result.entries.size == sprites.size
   claim every i in 0..sprites.size { describes(result.entries[i], sprites[i]) }
   claim every i in 0..sprites.size {
     shows(result.rows, result.entries[i], sprites[i].tile, padding)
   }
 
-  sides = sprites.map(sprite => packing.Side(sprite.tile.size + 2 * padding))
+  claim if max_size is none {
+    follows(result, packing.pack(sides_of(sprites, padding)), rounding)
+  }
+
+  sides = sides_of(sprites, padding)
   room = max_size.map(limit => rounding.down(limit))
   layout = packing.pack_within(sides, room) else panic("a page has room for its levels")
   (width, height) = (rounding.up(layout.width), rounding.up(layout.height))
@@ -91,6 +106,21 @@ pub fn Atlas.new(
   }
 
   Atlas { width, height, padding, entries, rows }
+}
+
+// Without a limit, rounding only makes the picture larger, and moves no level.
+pub proof fn rounding_moves_nothing(sprites: [Sprite], padding: Padding, rounding: Rounding) {
+  claim if Atlas(sprites, padding) returns plain {
+    if Atlas(sprites, padding, none, rounding) returns rounded {
+      rounded.entries == plain.entries
+        and rounded.width == rounding.up(plain.width)
+        and rounded.height == rounding.up(plain.height)
+    }
+  }
+}
+
+fn sides_of(sprites: [Sprite], padding: Padding) -> List<Side> {
+  sprites.map(sprite => Side(sprite.tile.size + 2 * padding))
 }
 
 fn entry_in(square: Square, sprite: Sprite, padding: Padding) -> Entry {

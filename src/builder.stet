@@ -29,6 +29,12 @@ pub fn build_pages(
   claim if succeeds { result.padding == padding and result.max_size == max_size }
   claim if succeeds { result.pictures.size == lists.size }
   claim if succeeds {
+    every picture in result.pictures {
+      rounding.allows(picture.width) and rounding.allows(picture.height)
+    }
+  }
+
+  claim if succeeds {
     every page, list in lists {
       any build(textures) returned picture {
         textures == list and identical(picture, result.pictures[page])
@@ -48,6 +54,9 @@ pub fn build(
   rounding: Rounding = :exact,
 ) -> Atlas {
   claim if succeeds { result.padding == padding and result.is_within(max_size) }
+  claim if succeeds {
+    rounding.allows(result.width) and rounding.allows(result.height)
+  }
 
   // Nothing but the seam check can refuse a list.
   claim if fails { checked_sprites failed _ }

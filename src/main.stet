@@ -55,6 +55,16 @@ fn run(options: Options) {
       and any paging.split returned split { lists == split }
   }
 
+  // An engine that asks for powers of two gets them, and rounding up never passes the limit.
+  claim before output.save(packed, _, _) {
+    every picture in packed.pictures {
+      picture.is_within(options.max_size)
+        and if options.power_of_two {
+          picture.width.is_power_of_two() and picture.height.is_power_of_two()
+        }
+    }
+  }
+
   claim before output.save(_, folder, _) { output.would_replace(folder) returned false }
 
   (list_file, folder) = (options.list.path(), options.folder.path())

@@ -52,3 +52,39 @@ Two small bugs, both in what a save removes. I found none in the pictures, the i
   times), and runs that were killed part of the way through (40 times).
 - Not tried: files that the user may not read or write, since I ran as root, and the largest tile
   and padding, which need many gigabytes.
+
+## 2027-01-07, at b98dae1
+A second review of the same code, which looked where the first didn't. I found no new bug. Both of
+the bugs above are still there.
+
+### For the owner to decide
+- **A group can be refused although it would fit.** 32 tiles of 128 in one group, with
+  `--max-size 1024 --padding 8`, get "doesn't fit on a page", and 1025 is suggested. A separate
+  packer fits them in 1024. The same goes for 23 tiles of 32, with `--max-size 256 --padding 4`.
+  NOTES.md allows it, but a card's limit can't be raised by one, so the user has to split the group.
+- **Your own atlas.txt is replaced with no warning,** as a page is above. An out/atlas.txt that said
+  "my notes", and so was plainly no index, was overwritten with exit 0.
+- **A folder that can't be used is only reported after all the rendering.** With a file given as
+  FOLDER, `a stone 4096 4 red blue` ran for 6 s before it exited with 3. Nothing is lost.
+
+### What I tried
+- Read-only, write-only and closed files and folders, as root without its right to override
+  permissions. Each save either kept the permissions, or was refused and left the files in place.
+  A replaced picture also keeps its owner and group.
+- A kill, an I/O error and a full disk at each file system call of three saves, about 2,600 runs.
+  None left an index beside a wrong or missing picture, and the next save always worked. In 30, an
+  error left a hidden `.saving~` file in the folder, and the next save didn't clear it.
+- Ctrl-C and other signals while rendering, a limit on file size, a lock held for 12 s, and a folder
+  renamed while a run waited for it. That run saved into the renamed folder.
+- A list kept as the index, under 14 spellings of the folder, by a hard link and as standard input.
+  It was always refused. `new/../out`, where new doesn't exist, exits with 3 and "access is denied".
+- One atlas's folder inside another's, .atlas-drafts as a link or a file, old indexes with CR LF or
+  a byte-order mark, UTF-16 and Latin-1 lists, CSS color functions, and 139,000 characters in names.
+- The pixels: every kind looked at as 2 by 2 copies, and mip levels against a separate filter, which
+  agreed to within one step. 1,000 seeds were all different, for each kind at 8 sizes and periods.
+  3,000 textures with high periods and ramps of up to 1,000 colors had no false seam.
+- Rule 7: 500 random textures give the same bytes as at 6b5f8fe, and on one core as on four.
+- Page counts for 400 lists, against a separate packer. 12 took one page more, and one took two.
+- The largest tile and padding (slow/largest.sh, 111 s), a million textures (10 s), 30,000 pages,
+  8,000 mixed groups, a million colors and a name of 5 MB.
+- Not tried: a folder that several users share, a real power cut, and running out of memory.

@@ -264,3 +264,52 @@ test "no page is rounded up past a limit that isn't a power of two" with scenari
     expect read_file("out/atlas.txt")?.contains("page 0 128 128\npage 1 128 128\n") == true
   })
 }
+
+test "a picture stays if its index is one that the builder couldn't have written" with scenarios {
+  with_tool(() => {
+    write_file("out/atlas.ppm", "mine")
+    write_file("out/atlas.txt", "atlas 640 480 0\ntile hero 0 0 32 48\n")
+    expect run_command("two out --max-size 104") == success(14, "2 pages of at most 104 by 104")
+    expect read_file("out/atlas.ppm") == "mine"
+  })
+}
+
+test "old pages stay once their index has been made impossible" with scenarios {
+  (line, edited) = each(
+    ("tile wall 0 2 2 64 1\n", "tile wall 0 2 2 64 1\ntile wall 99 5000 5000 63 0\n"),
+    ("tile wall 0 2 2 64 1\n", "tile wall 0 2 2 64 1\ntile wall 0 2 2 64 1\n"),
+    ("page 1 68 104\n", "page 1 0 0\n"),
+    ("pages 2 2\n", "pages 2 99999\n"),
+  )
+
+  with_tool(() => {
+    expect run_command("two out --max-size 104").exit_code == 0
+    index = read_file("out/atlas.txt") else panic("it was saved")
+    expect index.contains(line)
+    write_file("out/atlas.txt", index.replace(line, edited))
+    expect run_command("two out") == success(14, "an atlas of 136 by 104")
+    for page in 0..2 { expect read_file_bytes("out/atlas-{page}.ppm") is not none }
+  })
+}
+
+test "a list with a picture's name is only in the way if the index describes it" with scenarios {
+  dot = "pages 1 2\npage 0 6 11\n\ntile dot 0 2 2 2 0\ntile dot 1 2 8 1 0\n"
+  with_tool(() => {
+    list = read_file("two") else panic("it's one of the lists")
+    write_file("out/atlas-0.ppm", list)
+    write_file("out/atlas.txt", dot)
+    expect run_command("out/atlas-0.ppm out")
+      == refusal(2, "saving the atlas would remove the list of textures")
+
+    for index in ["{dot}tile dot 1 2 8 1 0\n", dot.replace("6 11", "6 10")] {
+      write_file("out/atlas.txt", index)
+      expect run_command("out/atlas-0.ppm out") == success(14, "an atlas of 136 by 104")
+    }
+
+    write_file("out/atlas.ppm", list)
+    write_file("out/atlas.txt", "atlas 640 480 0\ntile hero 0 0 32 48\n")
+    expect run_command("out/atlas.ppm out --max-size 104")
+      == success(14, "2 pages of at most 104 by 104")
+    expect read_file("out/atlas.ppm") == list
+  })
+}

@@ -19,7 +19,8 @@
 8. With `--max-size`, every level is on exactly one page, with the rest of its texture and its group,
    and no page is wider or taller than the limit.
 9. A level and its padding have the same pixels on a page as they have without `--max-size`.
-10. A save removes only the pictures that the old index described and the new one doesn't.
+10. A save removes only the pictures that the old index described and the new one doesn't. An index
+    describes none unless it passes the checks below, as every one that the builder ever wrote does.
 11. With `--power-of-two`, both sides of every saved picture are powers of two.
 12. A level and its padding have the same pixels with `--power-of-two` as without it.
 
@@ -55,8 +56,18 @@
 - A save that's cut short leaves whole pictures, old or new. It may leave no index, but never one
   beside a picture that's wrong or missing. The next index is then a new file, with the usual
   permissions, and that save leaves any old pages that it doesn't replace.
-- An old index describes nothing if it has a line that the builder couldn't have written there,
-  apart from comments and blank ones, if it lacks a page's line, or if the user may not read it.
+- An old index describes its pictures if all of these hold, and otherwise describes nothing. Nothing
+  else is checked, and a save over one that describes nothing goes ahead.
+  - The user may read it, and it's UTF-8. Blank lines, those that begin with #, and a byte-order
+    mark at its start are ignored. A line ends with LF or CR LF.
+  - It has an `atlas` line, or else a `pages` line and then a `page` line for each page, in order
+    from 0. All the rest are `tile` lines, in any order.
+  - Each line has just the words that README.md shows, with ASCII white space between them. Each
+    number is only digits, and at most 2^56. A tile's page is one of those listed.
+  - Its padding is one that `--padding` allows, and each picture has a tile.
+  - Each texture has exactly one line for each level, from level 0, whose size is one that a list
+    allows, halving down to 1. They're all on one picture.
+  - Each level lies inside its picture, with its padding.
 - A save writes its files in the hidden folder .atlas-drafts first. If it's killed, the next save
   clears that away.
 - Two runs into one folder take turns to save.

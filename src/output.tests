@@ -6,15 +6,20 @@ import ./tiles
 
 with Fs, Disk, FileInfo, FileControl = FakeDisk.new()
 
+// Holds one whole texture, named by its size, since any less isn't an atlas that a save removes.
 fn picture_of(size: Int) -> Atlas {
-  tile = tiles.filled_by(size, (_, _) => Pixel { red: 1, green: 2, blue: 3 })
-  Atlas([Sprite { name: "a", level: 0, tile }], 0)
+  sprites = List.filled_by(size.bit_width(), level => {
+    tile = tiles.filled_by(size >> level, (_, _) => Pixel { red: 1, green: 2, blue: 3 })
+    Sprite { name: "a{size}", level, tile }
+  })
+
+  Atlas(sprites, 0)
 }
 
 fn atlas_of(size: Int) -> PageSet { PageSet([picture_of(size)], 0, none) }
 
 fn pages_of(count: Int, size: Int) -> PageSet {
-  PageSet(List.filled_by(count, number => picture_of(size << number)), 0, 64)
+  PageSet(List.filled_by(count, number => picture_of(size << number)), 0, 128)
 }
 
 // Returns the name and the bytes of each picture.
@@ -103,7 +108,7 @@ test "a file that can be written but not read is replaced, and survives a power 
 test "a disk that fills up at the last page leaves the folder as it was" {
   save(pages_of(3, 2), "out", "list")
   before = files_in("out")
-  Fs.free_bytes = 5000
+  Fs.free_bytes = 10_000
   expect save(pages_of(3, 16), "out", "list") fails io.Error {
     path: "out/atlas-2.ppm",
     reason: :full,
@@ -126,7 +131,7 @@ test "links to an older atlas don't leave its index beside a new picture" {
   file_details.make_symlink("v1/atlas.txt", "out/atlas.txt")
   save(atlas_of(4), "out", "list") catch _ {}
 
-  is_new_picture = io.read("out/v1/atlas.ppm").starts_with("P6\n4 4\n")
+  is_new_picture = io.read("out/v1/atlas.ppm") == files_of(atlas_of(4))[0].1
   expect io.read_text("out/v1/atlas.txt") == atlas_of(if is_new_picture { 4 } else { 2 }).index()
 }
 

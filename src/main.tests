@@ -313,3 +313,15 @@ test "a list with a picture's name is only in the way if the index describes it"
     expect read_file("out/atlas.ppm") == list
   })
 }
+
+test "a list that's kept in the drafts folder isn't removed" with scenarios {
+  path = each("out/.atlas-drafts/list.txt", "out/.atlas-drafts/lists/list.txt")
+  with_tool(() => {
+    list = read_file("two") else panic("it's one of the lists")
+    write_file(path, list)
+    expect run_command("{path} out")
+      == refusal(2, "saving the atlas would remove the list of textures")
+    expect read_file(path) == list and read_file("out/atlas.txt") is none
+    expect run_command("{path} other-out") == success(14, "an atlas of 136 by 104")
+  })
+}

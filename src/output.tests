@@ -278,3 +278,81 @@ test "nothing changes if a stale picture is read-only, a link or the list" {
   expect save(pages_of(1, 4), "out", "list") fails io.Error { reason: :link, .. }
   expect files_in("out") == with_link
 }
+
+// Everything below the working folder, with the bytes of each file.
+fn whole_tree() -> List<(Text, List<u8>)> {
+  top = io.Folder.open_to_read(".")
+  top.walk(enter: _ => true).map(entry => {
+    (entry.name, if entry.stat.kind == :file { top.read(entry.name) } else { [] })
+  })
+}
+
+type Naming = direct | roundabout | link | linked_folder | hard_link
+
+// Returns one of the paths that lead to a file.
+fn path_to(file: Str, naming: Naming) -> Path {
+  match naming {
+    :direct | :roundabout => {}
+    :link => file_details.make_symlink(system.any_path(file), "alias")
+    :linked_folder => file_details.make_symlink(".", "alias")
+    :hard_link => file_details.make_hard_link(system.any_path(file), "alias")
+  }
+
+  system.any_path(match naming {
+    :direct => file
+    :roundabout => "./out/../{file}"
+    :link | :hard_link => "alias"
+    :linked_folder => "alias/{file}"
+  })
+}
+
+// Makes the two calls that a run does, and returns false if it's refused for the list's sake.
+fn save_unless_in_the_way(packed: PageSet, list_file: Path) -> Bool {
+  if would_replace("out", files_of(packed).map(file => file.0), list_file) { return false }
+  save(packed, "out", list_file) catch WouldRemoveList(_) { return false }
+  true
+}
+
+test "wherever the list is and however it's named, it's kept, and only refused if it has to be" {
+  (earlier, later) = (some_set(each(0, 2)), some_set(each(0, 1, 3)))
+  save(earlier, "out", "list")
+  place = each(
+    "out/{each("atlas.txt", "atlas.ppm", "atlas-0.ppm", "atlas-1.ppm", "atlas-2.ppm", "list")}",
+    "out/.atlas-drafts{each("", "/list", "/atlas.txt", "/a/.b/c/list", ".txt", "-old/list")}",
+    "out/lists/.atlas-drafts/list",
+    ".atlas-drafts/list",
+  )
+
+  file = system.any_path(place)
+  io.make_folders(system.any_path(place.cut_last('/').0))
+  io.save(file, "mine")
+  list_file = path_to(place, each(Naming.all))
+  before = whole_tree()
+
+  if save_unless_in_the_way(later, list_file) {
+    expect io.exists(file) and io.read(file) == "mine".bytes
+    expect has_picture(later) and has_index(later)
+  } else {
+    expect whole_tree() == before
+
+    // The same save does away with the file when it isn't the list.
+    save(later, "out", "list")
+    expect not io.exists(file) or io.read(file) != "mine".bytes
+  }
+}
+
+test "a link in the drafts folder, or in its place, is removed without the list that it leads to" {
+  io.make_folders("lists")
+  io.save("lists/list", "mine")
+  io.make_folders("out")
+  if each(false, true) {
+    file_details.make_symlink(each("../lists", "../lists/list"), "out/.atlas-drafts")
+  } else {
+    io.make_folders("out/.atlas-drafts")
+    file_details.make_symlink(each("../../lists", "../../lists/list"), "out/.atlas-drafts/link")
+  }
+
+  expect save_unless_in_the_way(atlas_of(2), "lists/list")
+  expect io.read("lists/list") == "mine".bytes
+  expect io.list_names("out") == ["atlas.ppm", "atlas.txt"]
+}

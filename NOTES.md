@@ -23,6 +23,7 @@
     describes none unless it passes the checks below, as every one that the builder ever wrote does.
 11. With `--power-of-two`, both sides of every saved picture are powers of two.
 12. A level and its padding have the same pixels with `--power-of-two` as without it.
+13. A save never removes or replaces the list.
 
 ## Other rules that a user would notice
 - The same list and options always give the same files. A texture's look doesn't depend on its name,
@@ -49,7 +50,9 @@
 - In the list, any Unicode space separates words, a line ends with LF, CR LF or CR, and a byte-order
   mark at the start of any line is ignored.
 - An empty group name is a mistake in the list, and so are two groups on a line, even equal ones.
-- A list with no textures is refused, and so is one that a save would replace or remove.
+- A list with no textures is refused, and so is one that a save would replace or remove, at any
+  depth in .atlas-drafts too. The list is the file that LIST leads to, under any of its hard links.
+  A symbolic link to it isn't the list, so one in .atlas-drafts is cleared away like the rest.
 - A save is refused, and changes nothing, if a file to be replaced or removed is a symbolic link, or
   one that the user may not write. The folder itself may be a link.
 - Each file keeps its permissions when it's replaced.

@@ -14,7 +14,7 @@ pub fn would_replace(folder: Path, picture_names: [Text], file: Path) -> Bool {
     or io.is_same_file(file, "{folder}/{index_name}")
 }
 
-// The list is one of the old index's pictures.
+// The list is one of the old index's pictures, or is among the drafts.
 pub data WouldRemoveList {}
 
 // Several files can't be replaced in one step. So the old index goes just before the pictures
@@ -30,7 +30,9 @@ pub fn save(packed: PageSet, path: Path, list_file: Path) {
     }
   }
 
-  claim before io.Folder.remove_tree(_, name, _) { name == drafts_name }
+  claim before io.Folder.remove_tree(_, name, _) {
+    name == drafts_name and is_among_drafts(file: list_file) returned false
+  }
 
   // A Folder follows no link, which could lead to a picture that has another index beside it.
   folder = io.Folder.open_or_create(path)
@@ -42,6 +44,7 @@ pub fn save(packed: PageSet, path: Path, list_file: Path) {
   // This needs the lock, since another run may have saved while this one was rendering.
   stale = stale_pictures(read_index(folder), names)
   if stale.any(name => io.is_same_file(list_file, "{path}/{name}")) { fail WouldRemoveList {} }
+  if is_among_drafts(folder, list_file) { fail WouldRemoveList {} }
   for name in names + stale { check_replaceable(folder, name) }
 
   folder.remove_tree(drafts_name, durable: false)  // A run that was killed may have left it.
@@ -68,6 +71,15 @@ fn stale_pictures(index: Str, new_names: [Text]) -> List<Text> {
 
   kept = Set.of(new_names)
   old_index.pictures_in(index).filter(name => not kept.has(name))
+}
+
+// Goes by the file's identity, since it may have been named in any way. Like removing the drafts,
+// this follows no link among them.
+fn is_among_drafts(folder: io.Folder, file: Path) -> Bool {
+  drafts = folder.stat(drafts_name) else return false
+  wanted = io.stat(file) else return false
+  if drafts.kind != :folder { return drafts.is_same_file(wanted) }
+  folder.walk(drafts_name, _ => true).any(entry => entry.stat.is_same_file(wanted))
 }
 
 // Begins a save and abandons it, so it fails for all that a save refuses, and changes nothing.

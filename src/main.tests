@@ -325,3 +325,17 @@ test "a list that's kept in the drafts folder isn't removed" with scenarios {
     expect run_command("{path} other-out") == success(14, "an atlas of 136 by 104")
   })
 }
+
+test "a higher limit doesn't refuse a group that a lower one takes" with scenarios {
+  (sizes, limit, levels): (List<Int>, Int, Int) = each(
+    ([64, 64, 32, 8, 8, 8, 8, 4], each(149, 150, 151), 39),
+    ([64, 64, 64, 32, 32, 32, 8, 4, 4, 4, 4], 192, 55),
+  )
+
+  with_tool(() => {
+    lines = List.filled_by(sizes.size, n => "t{n} sand {sizes[n]} 1 black white group=cave\n")
+    write_file("x", lines.join(""))
+    expect run_command("x out --padding 4 --max-size {limit}")
+      == success(levels, "1 page of at most {limit} by {limit}")
+  })
+}

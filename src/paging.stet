@@ -49,6 +49,21 @@ pub fn split(
   gather(by_name, deal(piles, padding, limit))
 }
 
+// Raising the limit never gets a list refused.
+pub proof fn more_room_never_hurts(
+  list: [Texture],
+  padding: Padding,
+  rounding: Rounding,
+  lower: MaxSize,
+  higher: MaxSize,
+) {
+  require lower <= higher
+
+  claim if split(list, padding, lower, rounding) returns _ {
+    split(list, padding, higher, rounding) succeeds
+  }
+}
+
 // Each texture is on one page, with the rest of its group. A page has nothing else, and isn't
 // empty.
 spec fn is_split(pages: [List<Texture>], list: [Texture]) -> Bool {

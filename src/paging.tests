@@ -1,3 +1,4 @@
+import random
 import ./tiles
 
 fn texture_of(name: Str, size: Int, group: Text? = none) -> Texture {
@@ -174,4 +175,27 @@ fn last_power_of_two(limit: MaxSize) -> MaxSize {
   var power = 1
   while 2 * power <= limit { power *= 2 }
   power
+}
+
+// Few groups trouble the packer, and only at a few limits. So this tries many, at every limit.
+test "a list has room on its pages at every limit from the first that takes it" {
+  var rng = random.new(each(0..150))
+  padding = rng.below(6)
+  group = List.filled_by(2 + rng.below(12), n => texture_of("t{n}", 1 << rng.below(7), "cave"))
+  list = group + many(rng.below(3), 4)
+
+  var has_built = false
+  for limit in 1..=load_of(list).usual_side(padding) {
+    pages = split(list, padding, limit) catch TooLarge(_) {
+      expect not has_built
+      continue
+    }
+
+    has_built = true
+    for page in pages {
+      expect packing.pack_within(sides_of(page, padding), limit) is not none
+    }
+  }
+
+  expect has_built
 }

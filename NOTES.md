@@ -24,6 +24,7 @@
 11. With `--power-of-two`, both sides of every saved picture are powers of two.
 12. A level and its padding have the same pixels with `--power-of-two` as without it.
 13. A save never removes or replaces the list.
+14. A list that builds with one limit builds with every higher one, given the same other options.
 
 ## Other rules that a user would notice
 - The same list and options always give the same files. A texture's look doesn't depend on its name,

@@ -39,6 +39,23 @@ spec fn are_free(gaps: [Rectangle], blocks: [Block], limit: Int) -> Bool {
   }
 }
 
+// More room can make `fit` choose worse, so this tries each limit from the one given downward.
+pub fn fit_at_most(runs: [Run], limit: MaxSize) -> List<Block>? {
+  claim if result is some(blocks) { are_placed(blocks, limit) }
+  claim (result is none) == every side in least_side(runs)..=limit { fit(runs, side) is none }
+
+  for side in reverse least_side(runs)..=limit {
+    if fit(runs, side) is some(blocks) { return blocks }
+  }
+
+  none
+}
+
+// No page that's narrower than this has enough pixels.
+pub fn least_side(runs: [Run]) -> MaxSize {
+  max(runs.sum(run => run.count * run.side * run.side).isqrt(), 1)
+}
+
 // Places the runs in order, so the largest should come first. Returns none if it finds no room.
 pub fn fit(runs: [Run], limit: MaxSize) -> List<Block>? {
   claim if result is some(blocks) { are_placed(blocks, limit) }

@@ -69,7 +69,7 @@ pub fn pack_within(sides: [Side], limit: MaxSize?) -> Layout? {
   if usual.longer_side() <= most { return usual }
 
   runs = sides.chunks_by(side => side).map(run => Run { side: run[0], count: run.size })
-  layout = fill_blocks(try blocks.fit(runs, most), most)
+  layout = fill_blocks(try blocks.fit_at_most(runs, most), most)
   if layout.squares.map(square => square.side) != sides { panic("the blocks hold just their runs") }
   layout
 }

@@ -33,11 +33,18 @@ pub fn split(
 ) -> List<List<Texture>> {
   claim if max_size is none { succeeds and result.size == 1 and result[0] == list }
   claim if succeeds and list.size > 0 { is_split(result, list) }
+  claim if max_size is some(most) {
+    succeeds
+      == (load_of(list).usual_side(padding) <= rounding.down(most)
+        or every pile in piles_of(in_name_order(list), padding) {
+          pile.fits_alone(padding, rounding.down(most))
+        })
+  }
 
   limit = rounding.down(max_size else return [copy list])
   if load_of(list).usual_side(padding) <= limit { return [copy list] }
 
-  by_name = list.sorted_by(texture => texture.name[..])
+  by_name = in_name_order(list)
   piles = piles_of(by_name, padding)
   if piles.first_where(pile => not pile.fits_alone(padding, limit)) is some(pile) {
     fail TooLarge {
@@ -49,18 +56,25 @@ pub fn split(
   gather(by_name, deal(piles, padding, limit))
 }
 
+fn in_name_order(list: [Texture]) -> List<Texture> { list.sorted_by(texture => texture.name[..]) }
+
 // Raising the limit never gets a list refused.
 pub proof fn more_room_never_hurts(
   list: [Texture],
   padding: Padding,
   rounding: Rounding,
-  lower: MaxSize,
-  higher: MaxSize,
+  working: MaxSize,
+  refusing: MaxSize,
 ) {
-  require lower <= higher
+  claim if split(list, padding, working, rounding) returns _
+      and split(list, padding, refusing, rounding) fails TooLarge(_) {
+    refusing < working
+  }
 
-  claim if split(list, padding, lower, rounding) returns _ {
-    split(list, padding, higher, rounding) succeeds
+  (low, high) = (rounding.down(working), rounding.down(refusing))
+  prove if working <= refusing { low <= high }
+  prove every pile: Pile {
+    if low <= high and pile.fits_alone(padding, low) { pile.fits_alone(padding, high) }
   }
 }
 
@@ -157,6 +171,7 @@ fn Load.runs(self, padding: Padding) -> List<Run> {
   runs
 }
 
+// Tries just this limit. It decides what shares a page, so trying harder would change users' files.
 fn Load.fits(self, padding: Padding, limit: MaxSize) -> Bool {
   blocks.fit(@runs(padding), limit) is not none
 }
@@ -181,7 +196,7 @@ fn piles_of(list: [Texture], padding: Padding) -> List<Pile> {
 }
 
 fn Pile.fits_alone(self, padding: Padding, limit: MaxSize) -> Bool {
-  @load.fits(padding, limit) or @load.usual_side(padding) <= limit
+  blocks.fit_at_most(@load.runs(padding), limit) is not none or @load.usual_side(padding) <= limit
 }
 
 // Returns a limit at which every bundle fits, given one that's too low.
@@ -211,7 +226,7 @@ fn deal(take piles: List<Pile>, padding: Padding, limit: MaxSize) -> Map<Bundle,
   while not piles.is_empty() {
     var page = copy empty
     for edit pile in piles {
-      // A bundle always fits alone, though perhaps only in its usual layout.
+      // A bundle always fits alone, though perhaps only in its usual layout or a lower limit's.
       copies = max(page.room_for(pile, pile.bundles.size), if page.area == 0 { 1 } else { 0 })
       if copies == 0 { continue }
       page.load = page.load.plus(copies, pile.load)

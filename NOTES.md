@@ -55,7 +55,8 @@
   depth in .atlas-drafts too. The list is the file that LIST leads to, under any of its hard links.
   A symbolic link to it isn't the list, so one in .atlas-drafts is cleared away like the rest.
 - A save is refused, and changes nothing, if a file to be replaced or removed is a symbolic link, or
-  one that the user may not write. The folder itself may be a link.
+  one that the user may not write. The folder itself may be a link. A link gets the same one line
+  and exit code 3 wherever it leads, even to the list.
 - Each file keeps its permissions when it's replaced.
 - A save that's cut short leaves whole pictures, old or new. It may leave no index, but never one
   beside a picture that's wrong or missing. The next index is then a new file, with the usual

@@ -9,9 +9,14 @@ const index_name = "atlas.txt"
 // New files wait here until they're all written.
 const drafts_name = ".atlas-drafts"
 
-pub fn would_replace(folder: Path, picture_names: [Text], file: Path) -> Bool {
-  picture_names.any(name => io.is_same_file(file, "{folder}/{name}"))
-    or io.is_same_file(file, "{folder}/{index_name}")
+// This is asked before any rendering, so it also fails if one of the new files' names is a link.
+pub fn would_replace(path: Path, picture_names: [Text], file: Path) -> Bool {
+  if io.stat(path)?.kind != :folder { return false }
+  folder = io.Folder.open_to_read(path)
+  names = [index_name] + picture_names
+  if is_one_of(folder, names, file) { return true }
+  for name in names { refuse_link(folder, name) }
+  false
 }
 
 // The list is one of the old index's pictures, or is among the drafts.
@@ -43,7 +48,7 @@ pub fn save(packed: PageSet, path: Path, list_file: Path) {
 
   // This needs the lock, since another run may have saved while this one was rendering.
   stale = stale_pictures(read_index(folder), names)
-  if stale.any(name => io.is_same_file(list_file, "{path}/{name}")) { fail WouldRemoveList {} }
+  if is_one_of(folder, stale, list_file) { fail WouldRemoveList {} }
   if is_among_drafts(folder, list_file) { fail WouldRemoveList {} }
   for name in names + stale { check_replaceable(folder, name) }
 
@@ -73,8 +78,14 @@ fn stale_pictures(index: Str, new_names: [Text]) -> List<Text> {
   old_index.pictures_in(index).filter(name => not kept.has(name))
 }
 
-// Goes by the file's identity, since it may have been named in any way. Like removing the drafts,
-// this follows no link among them.
+// Goes by the file's identity, since it may have been named in any way. `io.is_same_file` would
+// follow a link in the folder, and be denied if that led outside.
+fn is_one_of(folder: io.Folder, names: [Text], file: Path) -> Bool {
+  wanted = io.stat(file) else return false
+  names.any(name => folder.stat(name) is some(found) and found.is_same_file(wanted))
+}
+
+// Like removing the drafts, this follows no link among them.
 fn is_among_drafts(folder: io.Folder, file: Path) -> Bool {
   drafts = folder.stat(drafts_name) else return false
   wanted = io.stat(file) else return false
@@ -84,8 +95,12 @@ fn is_among_drafts(folder: io.Folder, file: Path) -> Bool {
 
 // Begins a save and abandons it, so it fails for all that a save refuses, and changes nothing.
 fn check_replaceable(folder: io.Folder, name: Str) {
-  if folder.stat(name)?.kind == :link { fail folder.error(name, :link) }
+  refuse_link(folder, name)
   file_changes.with_uncommitted_file_in(folder, name, file_changes.SaveOptions {}, _ => {})
+}
+
+fn refuse_link(folder: io.Folder, name: Str) {
+  if folder.stat(name)?.kind == :link { fail folder.error(name, :link) }
 }
 
 fn draft_of(name: Str) -> Text { "{drafts_name}/{name}" }

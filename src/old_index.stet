@@ -6,22 +6,24 @@ import ./tiles { TileSize }
 // What an index says, which may not be possible.
 data Index { padding: Size, pictures: List<Picture>, levels: List<Level> }
 data Picture { name: Text, width: Size, height: Size }
-data Level { texture: Text, number: Size, x: Size, y: Size, size: Size, page: Size }
+data Level { texture: Str, number: Size, x: Size, y: Size, size: Size, page: Size }
 
 // Returns the names of the pictures that an index describes, which is none of them unless every
 // line is understood, and what they say is possible.
 pub fn pictures_in(text: Str) -> List<Text> {
   lines = text.lines().filter(line => not line.is_blank() and not line.starts_with("#"))
-  index = parse_atlas(lines) else parse_pages(lines) else return []
+  var index = parse_atlas(lines) else parse_pages(lines) else return []
+  index.levels.sort_by(level => (level.texture, level.number))
   if not index.is_possible() { return [] }
   index.pictures.map(picture => picture.name)
 }
 
+// The levels have to be sorted, by texture and then by number.
 fn Index.is_possible(self) -> Bool {
   Padding.of(@padding) is not none
     and @levels.all(level => @has_room_for(level))
     and Set.of(@levels.map(level => level.page)).size == @pictures.size
-    and @levels.group_by(level => level.texture).all((_, levels) => is_mip_chain(levels))
+    and @levels.chunks_by(level => level.texture).all(is_mip_chain)
 }
 
 fn Index.has_room_for(self, level: Level) -> Bool {
@@ -30,9 +32,8 @@ fn Index.has_room_for(self, level: Level) -> Bool {
     and @padding <= level.y <= picture.height - level.size - @padding
 }
 
-// Whether these are all of a texture's levels, once each and on one picture, in any order.
-fn is_mip_chain(levels: [Level]) -> Bool {
-  chain = levels.sorted_by(level => level.number)
+// Whether these are all of a texture's levels, once each and on one picture.
+fn is_mip_chain(chain: [Level]) -> Bool {
   full_size = TileSize.of(chain[0].size) else return false
   chain.size == full_size.bit_width() and every number, level in chain {
     level.number == number and level.size == full_size >> number and level.page == chain[0].page

@@ -1,10 +1,7 @@
 # Notes
 
 ## Open questions about the spec
-- **What if `--max-size` isn't a power of two, with `--power-of-two`?** A page that's rounded up
-  could pass the limit, against rule 8. So the pages are filled only up to the largest power of two
-  within it, and a limit of 200 acts as 128. That can take more pages, or refuse a texture that fits
-  without the option. The summary still gives the limit as it was asked for.
+None.
 
 ## Rules that must always hold
 1. A texture repeats with no seam, at every mip level.
@@ -41,6 +38,7 @@
 - If the atlas without `--max-size` is within the limit, it's the one page, with the same places.
   Otherwise the pages don't depend on the list's order, and are numbered by their first names.
 - Small textures fill the room beside large ones. The pages are few, but may not be the fewest.
+  A group that only fits as a lower limit lays it out may have its page to itself.
 - A texture or group whose own atlas is within the limit is never refused. A refusal comes before
   any rendering, and the limit that it suggests works, but may not be the lowest that does.
 - Padding that's wider than a level goes on repeating that level.

@@ -70,12 +70,6 @@ pub proof fn more_room_never_hurts(
       and split(list, padding, refusing, rounding) fails TooLarge(_) {
     refusing < working
   }
-
-  (low, high) = (rounding.down(working), rounding.down(refusing))
-  prove if working <= refusing { low <= high }
-  prove every pile: Pile {
-    if low <= high and pile.fits_alone(padding, low) { pile.fits_alone(padding, high) }
-  }
 }
 
 // Each texture is on one page, with the rest of its group. A page has nothing else, and isn't

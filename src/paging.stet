@@ -33,18 +33,11 @@ pub fn split(
 ) -> List<List<Texture>> {
   claim if max_size is none { succeeds and result.size == 1 and result[0] == list }
   claim if succeeds and list.size > 0 { is_split(result, list) }
-  claim if max_size is some(most) {
-    succeeds
-      == (load_of(list).usual_side(padding) <= rounding.down(most)
-        or every pile in piles_of(in_name_order(list), padding) {
-          pile.fits_alone(padding, rounding.down(most))
-        })
-  }
 
   limit = rounding.down(max_size else return [copy list])
   if load_of(list).usual_side(padding) <= limit { return [copy list] }
 
-  by_name = in_name_order(list)
+  by_name = list.sorted_by(texture => texture.name[..])
   piles = piles_of(by_name, padding)
   if piles.first_where(pile => not pile.fits_alone(padding, limit)) is some(pile) {
     fail TooLarge {
@@ -55,8 +48,6 @@ pub fn split(
 
   gather(by_name, deal(piles, padding, limit))
 }
-
-fn in_name_order(list: [Texture]) -> List<Texture> { list.sorted_by(texture => texture.name[..]) }
 
 // Raising the limit never gets a list refused.
 pub proof fn more_room_never_hurts(

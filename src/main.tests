@@ -13,9 +13,15 @@ const lists: [(Str, [u8])] = [
 
 fn with_tool(scene: fn()) { scenarios.run(main, autostart: false, files: lists, scene) }
 
+fn success(levels: Int, saved: Str) -> CommandResult {
+  CommandResult { stdout: "checked {levels} levels, and found no seams\nsaved {saved} pixels\n" }
+}
+
 fn refusal(exit_code: u8, message: Str) -> CommandResult {
   CommandResult { exit_code, stderr: "atlas: {message}\n" }
 }
+
+// A single atlas
 
 test "saves the picture and its index in a new folder" with scenarios {
   with_tool(() => {
@@ -49,6 +55,8 @@ test "the padding can't be more than 16,384" with scenarios {
   })
 }
 
+// Reading the list
+
 test "a list that's missing or wrong saves nothing" with scenarios {
   with_tool(() => {
     expect run_command("x out") == refusal(2, "\"x\": no such file or folder")
@@ -61,38 +69,7 @@ test "a list that's missing or wrong saves nothing" with scenarios {
   })
 }
 
-test "a folder that can't be made is reported" with scenarios {
-  with_tool(() => {
-    expect run_command("flat other") == refusal(3, "\"other\": it isn't a folder")
-  })
-}
-
-test "the list is never overwritten" with scenarios {
-  name = each("atlas.txt", "atlas.ppm")
-  with_tool(() => {
-    write_file(name, "a moss 2 1 red blue")
-    expect run_command("{name} .") == refusal(2, "the atlas would replace the list of textures")
-    expect read_file(name) == "a moss 2 1 red blue"
-  })
-}
-
-test "an index that can't be replaced is reported, and the old picture stays" with scenarios {
-  with_tool(() => {
-    write_file("out/atlas.ppm", "old")
-    write_file("out/atlas.txt/in-the-way", "")
-    result = run_command("flat out")
-    expect (result.exit_code, result.stdout) == (3, "")
-    expect read_file("out/atlas.ppm") == "old"
-  })
-}
-
-test "two runs into one folder act as if one ran after the other" with scenarios {
-  with_tool(() => check_concurrent("flat out", "other out"))
-}
-
-fn success(levels: Int, saved: Str) -> CommandResult {
-  CommandResult { stdout: "checked {levels} levels, and found no seams\nsaved {saved} pixels\n" }
-}
+// Pages
 
 test "saves numbered pages and one index" with scenarios {
   with_tool(() => {
@@ -174,32 +151,21 @@ test "a texture or a group that's too large is named, and nothing is saved" with
   })
 }
 
-test "a page never overwrites the list" with scenarios {
-  with_tool(() => {
-    list = read_file("two") else panic("it's one of the lists")
-    write_file("out/atlas-1.ppm", list)
-    expect run_command("out/atlas-1.ppm out --max-size 104")
-      == refusal(2, "the atlas would replace the list of textures")
-    expect read_file("out/atlas-1.ppm") == list
-    expect run_command("out/atlas-1.ppm out --max-size 136").exit_code == 0
-  })
-}
-
-test "a list that took a stale page's place isn't removed" with scenarios {
-  with_tool(() => {
-    expect run_command("dots out --max-size 5").exit_code == 0
-    write_file("out/atlas-2.ppm", "a moss 2 1 red blue")
-    expect run_command("out/atlas-2.ppm out {each("-p 2", "--max-size 99")}")
-      == refusal(2, "saving the atlas would remove the list of textures")
-    expect read_file("out/atlas-2.ppm") == "a moss 2 1 red blue"
-  })
-}
-
-test "two runs with different pages act as if one ran after the other" with scenarios {
-  with_tool(
-    () => check_concurrent("dots out --max-size 5", each("other out", "other out --max-size 99"))
+test "a higher limit doesn't refuse a group that a lower one takes" with scenarios {
+  (sizes, limit, levels): (List<Int>, Int, Int) = each(
+    ([64, 64, 32, 8, 8, 8, 8, 4], each(149, 150, 151), 39),
+    ([64, 64, 64, 32, 32, 32, 8, 4, 4, 4, 4], 192, 55),
   )
+
+  with_tool(() => {
+    lines = List.filled_by(sizes.size, n => "t{n} sand {sizes[n]} 1 black white group=cave\n")
+    write_file("x", lines.join(""))
+    expect run_command("x out --padding 4 --max-size {limit}")
+      == success(levels, "1 page of at most {limit} by {limit}")
+  })
 }
+
+// Powers of two
 
 test "--power-of-two rounds up each side of the atlas" with scenarios {
   with_tool(() => {
@@ -265,30 +231,35 @@ test "no page is rounded up past a limit that isn't a power of two" with scenari
   })
 }
 
-test "a picture stays if its index is one that the builder couldn't have written" with scenarios {
+// Protecting the list
+
+test "the list is never overwritten" with scenarios {
+  name = each("atlas.txt", "atlas.ppm")
   with_tool(() => {
-    write_file("out/atlas.ppm", "mine")
-    write_file("out/atlas.txt", "atlas 640 480 0\ntile hero 0 0 32 48\n")
-    expect run_command("two out --max-size 104") == success(14, "2 pages of at most 104 by 104")
-    expect read_file("out/atlas.ppm") == "mine"
+    write_file(name, "a moss 2 1 red blue")
+    expect run_command("{name} .") == refusal(2, "the atlas would replace the list of textures")
+    expect read_file(name) == "a moss 2 1 red blue"
   })
 }
 
-test "old pages stay once their index has been made impossible" with scenarios {
-  (line, edited) = each(
-    ("tile wall 0 2 2 64 1\n", "tile wall 0 2 2 64 1\ntile wall 99 5000 5000 63 0\n"),
-    ("tile wall 0 2 2 64 1\n", "tile wall 0 2 2 64 1\ntile wall 0 2 2 64 1\n"),
-    ("page 1 68 104\n", "page 1 0 0\n"),
-    ("pages 2 2\n", "pages 2 99999\n"),
-  )
-
+test "a page never overwrites the list" with scenarios {
   with_tool(() => {
-    expect run_command("two out --max-size 104").exit_code == 0
-    index = read_file("out/atlas.txt") else panic("it was saved")
-    expect index.contains(line)
-    write_file("out/atlas.txt", index.replace(line, edited))
-    expect run_command("two out") == success(14, "an atlas of 136 by 104")
-    for page in 0..2 { expect read_file_bytes("out/atlas-{page}.ppm") is not none }
+    list = read_file("two") else panic("it's one of the lists")
+    write_file("out/atlas-1.ppm", list)
+    expect run_command("out/atlas-1.ppm out --max-size 104")
+      == refusal(2, "the atlas would replace the list of textures")
+    expect read_file("out/atlas-1.ppm") == list
+    expect run_command("out/atlas-1.ppm out --max-size 136").exit_code == 0
+  })
+}
+
+test "a list that took a stale page's place isn't removed" with scenarios {
+  with_tool(() => {
+    expect run_command("dots out --max-size 5").exit_code == 0
+    write_file("out/atlas-2.ppm", "a moss 2 1 red blue")
+    expect run_command("out/atlas-2.ppm out {each("-p 2", "--max-size 99")}")
+      == refusal(2, "saving the atlas would remove the list of textures")
+    expect read_file("out/atlas-2.ppm") == "a moss 2 1 red blue"
   })
 }
 
@@ -326,16 +297,59 @@ test "a list that's kept in the drafts folder isn't removed" with scenarios {
   })
 }
 
-test "a higher limit doesn't refuse a group that a lower one takes" with scenarios {
-  (sizes, limit, levels): (List<Int>, Int, Int) = each(
-    ([64, 64, 32, 8, 8, 8, 8, 4], each(149, 150, 151), 39),
-    ([64, 64, 64, 32, 32, 32, 8, 4, 4, 4, 4], 192, 55),
+// What's already in the folder
+
+test "a folder that can't be made is reported" with scenarios {
+  with_tool(() => {
+    expect run_command("flat other") == refusal(3, "\"other\": it isn't a folder")
+  })
+}
+
+test "an index that can't be replaced is reported, and the old picture stays" with scenarios {
+  with_tool(() => {
+    write_file("out/atlas.ppm", "old")
+    write_file("out/atlas.txt/in-the-way", "")
+    result = run_command("flat out")
+    expect (result.exit_code, result.stdout) == (3, "")
+    expect read_file("out/atlas.ppm") == "old"
+  })
+}
+
+test "a picture stays if its index is one that the builder couldn't have written" with scenarios {
+  with_tool(() => {
+    write_file("out/atlas.ppm", "mine")
+    write_file("out/atlas.txt", "atlas 640 480 0\ntile hero 0 0 32 48\n")
+    expect run_command("two out --max-size 104") == success(14, "2 pages of at most 104 by 104")
+    expect read_file("out/atlas.ppm") == "mine"
+  })
+}
+
+test "old pages stay once their index has been made impossible" with scenarios {
+  (line, edited) = each(
+    ("tile wall 0 2 2 64 1\n", "tile wall 0 2 2 64 1\ntile wall 99 5000 5000 63 0\n"),
+    ("tile wall 0 2 2 64 1\n", "tile wall 0 2 2 64 1\ntile wall 0 2 2 64 1\n"),
+    ("page 1 68 104\n", "page 1 0 0\n"),
+    ("pages 2 2\n", "pages 2 99999\n"),
   )
 
   with_tool(() => {
-    lines = List.filled_by(sizes.size, n => "t{n} sand {sizes[n]} 1 black white group=cave\n")
-    write_file("x", lines.join(""))
-    expect run_command("x out --padding 4 --max-size {limit}")
-      == success(levels, "1 page of at most {limit} by {limit}")
+    expect run_command("two out --max-size 104").exit_code == 0
+    index = read_file("out/atlas.txt") else panic("it was saved")
+    expect index.contains(line)
+    write_file("out/atlas.txt", index.replace(line, edited))
+    expect run_command("two out") == success(14, "an atlas of 136 by 104")
+    for page in 0..2 { expect read_file_bytes("out/atlas-{page}.ppm") is not none }
   })
+}
+
+// Two runs at once
+
+test "two runs into one folder act as if one ran after the other" with scenarios {
+  with_tool(() => check_concurrent("flat out", "other out"))
+}
+
+test "two runs with different pages act as if one ran after the other" with scenarios {
+  with_tool(
+    () => check_concurrent("dots out --max-size 5", each("other out", "other out --max-size 99"))
+  )
 }

@@ -57,14 +57,27 @@ test "the padding can't be more than 16,384" with scenarios {
 
 // Reading the list
 
+test "a list may have a byte-order mark, comments, and any line ends and spaces" with scenarios {
+  with_tool(() => {
+    wall = "\u{feff}# the cave\r\n\r\nwall\tstone 64 4 black white\r\n"
+    write_file("x", "{wall}  # its floor\rfloor\u{a0}sand 64 4 tan white seed=3")
+    expect run_command("x out") == success(14, "an atlas of 136 by 104")
+  })
+}
+
 test "a list that's missing or wrong saves nothing" with scenarios {
   with_tool(() => {
     expect run_command("x out") == refusal(2, "\"x\": no such file or folder")
-    write_file("x", "")
+    write_file("x", each("", "# nothing yet\n\n"))
     expect run_command("x out") == refusal(2, "there are no textures in the list")
     write_file("x", "a clouds 2 1 red blue\nb clouds 100 1 red blue\n")
     expect run_command("x out")
       == refusal(2, "line 2: the size '100' isn't a power of two from 1 to 16384")
+    write_file("x", "# walls\nwall stone 64 4 black white\nbrick stone 100 4 black white\n")
+    expect run_command("x out")
+      == refusal(2, "line 3: the size '100' isn't a power of two from 1 to 16384")
+    write_file("x", "wall stone 64 4 black white\nwall sand 16 2 tan white\n")
+    expect run_command("x out") == refusal(2, "line 2: there's already a texture named 'wall'")
     expect read_file_bytes("out/atlas.ppm") is none
   })
 }
@@ -231,14 +244,24 @@ test "no page is rounded up past a limit that isn't a power of two" with scenari
   })
 }
 
+test "a texture that only fits the limit before it's rounded up is refused" with scenarios {
+  with_tool(() => {
+    advice = "doesn't fit on a page, but the whole list builds with --max-size 256"
+    write_file("x", "wall stone 128 4 black white\n")
+    expect run_command("x out --power-of-two --max-size 200")
+      == refusal(2, "the texture 'wall' {advice}")
+  })
+}
+
 // Protecting the list
 
 test "the list is never overwritten" with scenarios {
-  name = each("atlas.txt", "atlas.ppm")
+  (path, folder) = each(("atlas.txt", "."), ("atlas.ppm", "."), ("out/atlas.txt", "out"))
   with_tool(() => {
-    write_file(name, "a moss 2 1 red blue")
-    expect run_command("{name} .") == refusal(2, "the atlas would replace the list of textures")
-    expect read_file(name) == "a moss 2 1 red blue"
+    write_file(path, "a moss 2 1 red blue")
+    expect run_command("{path} {folder}")
+      == refusal(2, "the atlas would replace the list of textures")
+    expect read_file(path) == "a moss 2 1 red blue"
   })
 }
 
@@ -302,6 +325,8 @@ test "a list that's kept in the drafts folder isn't removed" with scenarios {
 test "a folder that can't be made is reported" with scenarios {
   with_tool(() => {
     expect run_command("flat other") == refusal(3, "\"other\": it isn't a folder")
+    write_file("out", "a file, not a folder\n")
+    expect run_command("two out") == refusal(3, "\"out\": it isn't a folder")
   })
 }
 

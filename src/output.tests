@@ -1,5 +1,5 @@
 import file_details
-import system { FakeDisk }
+import system { FakeDisk, FileKind }
 import ./atlas { Atlas, Sprite }
 import ./light { Pixel }
 import ./tiles
@@ -41,6 +41,25 @@ fn has_picture(packed: PageSet) -> Bool {
 
 fn has_index(packed: PageSet) -> Bool { has_file("atlas.txt", packed.index()) }
 
+// A save spares the user's list. This path leads to no file, so it never gets one refused.
+const no_list: Path = "no-such-list"
+
+fn save_in(folder: Path, packed: PageSet) { save(packed, folder, no_list) }
+
+// Returns everything below a folder, with the bytes of each file and the target of each link.
+fn contents_of(path: Path) -> List<(Text, FileKind, List<u8>)> {
+  folder = io.Folder.open_to_read(path)
+  folder.walk(enter: _ => true).map(entry => {
+    bytes = match entry.stat.kind {
+      :file => folder.read(entry.name)
+      :link => file_details.link_target_in(folder, entry.name)
+      else => []
+    }
+
+    (entry.name, entry.stat.kind, bytes)
+  })
+}
+
 // Saves one set over another. Whatever fails, each picture is whole, and any index is theirs.
 // Returns whether the save succeeded.
 fn check_replacing(break_disk: fn(), mend_disk: fn()) -> Bool {
@@ -52,10 +71,10 @@ fn check_replacing(break_disk: fn(), mend_disk: fn()) -> Bool {
     (pages_of(2, 2), atlas_of(4)),
   )
 
-  save(earlier, "out", "list")
+  save_in("out", earlier)
   break_disk()
   var is_saved = true
-  save(later, "out", "list") catch _ { is_saved = false }
+  save_in("out", later) catch _ { is_saved = false }
   mend_disk()
 
   for (name, bytes) in files_of(later) {
@@ -72,7 +91,7 @@ fn check_replacing(break_disk: fn(), mend_disk: fn()) -> Bool {
     expect io.list_names("out").count(name => name.ends_with(".ppm")) == later.pictures.size
   }
 
-  save(later, "out", "list")
+  save_in("out", later)
   expect has_picture(later) and has_index(later)
   expect not io.exists("out/.atlas-drafts")
   is_saved
@@ -95,10 +114,10 @@ test "nor does a disk that fails" {
 }
 
 test "a file that can be written but not read is replaced, and survives a power cut" {
-  save(pages_of(2, 2), "out", "list")
+  save_in("out", pages_of(2, 2))
   name = each("atlas.txt", "atlas-1.ppm")
   file_details.chmod("out/{name}", 0o200)
-  save(pages_of(2, 4), "out", "list")
+  save_in("out", pages_of(2, 4))
   Disk.restart(each(0..10))
   expect mode_of("out/{name}") == 0o200
   file_details.chmod("out/{name}", 0o600)
@@ -106,30 +125,30 @@ test "a file that can be written but not read is replaced, and survives a power 
 }
 
 test "a disk that fills up at the last page leaves the folder as it was" {
-  save(pages_of(3, 2), "out", "list")
-  before = files_in("out")
+  save_in("out", pages_of(3, 2))
+  before = contents_of("out")
   Fs.free_bytes = 10_000
-  expect save(pages_of(3, 16), "out", "list") fails io.Error {
+  expect save_in("out", pages_of(3, 16)) fails io.Error {
     path: "out/atlas-2.ppm",
     reason: :full,
     ..,
   }
 
-  expect files_in("out") == before
+  expect contents_of("out") == before
 }
 
 test "a picture that can't be replaced keeps its index" {
-  save(atlas_of(2), "out", "list")
+  save_in("out", atlas_of(2))
   Fs.denied = ["out/atlas.ppm"]
-  expect save(atlas_of(4), "out", "list") fails io.Error { reason: :denied, .. }
+  expect save_in("out", atlas_of(4)) fails io.Error { reason: :denied, .. }
   expect has_index(atlas_of(2))
 }
 
 test "links to an older atlas don't leave its index beside a new picture" {
-  save(atlas_of(2), "out/v1", "list")
+  save_in("out/v1", atlas_of(2))
   file_details.make_symlink("v1/atlas.ppm", "out/atlas.ppm")
   file_details.make_symlink("v1/atlas.txt", "out/atlas.txt")
-  save(atlas_of(4), "out", "list") catch _ {}
+  save_in("out", atlas_of(4)) catch _ {}
 
   is_new_picture = io.read("out/v1/atlas.ppm") == files_of(atlas_of(4))[0].1
   expect io.read_text("out/v1/atlas.txt") == atlas_of(if is_new_picture { 4 } else { 2 }).index()
@@ -149,21 +168,17 @@ fn leave(found: Found, name: Literal, other_name: Path) {
   }
 }
 
-fn files_in(folder: Path) -> List<(Text, List<u8>)> {
-  io.list_names(folder).map(name => (name, io.read("{folder}/{name}")))
-}
-
 test "whatever is in the folder, a save changes no other atlas, and only a link can stop it" {
   (picture, index) = (each(Found.all), each(Found.all))
-  save(atlas_of(2), "out/v1", "list")
+  save_in("out/v1", atlas_of(2))
   leave(picture, "atlas.ppm", "atlas.txt")
   leave(index, "atlas.txt", "atlas.ppm")
-  older = files_in("out/v1")
+  older = contents_of("out/v1")
 
   var is_saved = true
-  save(atlas_of(4), "out", "list") catch io.Error { reason: :link, .. } { is_saved = false }
+  save_in("out", atlas_of(4)) catch io.Error { reason: :link, .. } { is_saved = false }
 
-  expect files_in("out/v1") == older
+  expect contents_of("out/v1") == older
   if is_saved {
     expect has_picture(atlas_of(4)) and has_index(atlas_of(4))
   } else {
@@ -176,24 +191,24 @@ test "whatever is in the folder, a save changes no other atlas, and only a link 
 fn mode_of(path: Path) -> Int? { file_details.metadata(path, follow: false)?.mode }
 
 test "a private index stays private" {
-  save(atlas_of(2), "out", "list")
+  save_in("out", atlas_of(2))
   file_details.chmod("out/atlas.txt", 0o600)
-  save(atlas_of(4), "out", "list")
+  save_in("out", atlas_of(4))
   expect mode_of("out/atlas.txt") == 0o600
 }
 
 test "both files keep their permissions, and neither changes if one is read-only" {
   modes = [0o600, 0o640, 0o664, 0o666, 0o400, 0o444]
   (picture_mode, index_mode) = (each(modes), each(modes))
-  save(atlas_of(2), "out", "list")
+  save_in("out", atlas_of(2))
   file_details.chmod("out/atlas.ppm", picture_mode)
   file_details.chmod("out/atlas.txt", index_mode)
 
   if (picture_mode & index_mode & 0o200) != 0 {
-    save(atlas_of(4), "out", "list")
+    save_in("out", atlas_of(4))
     expect has_picture(atlas_of(4)) and has_index(atlas_of(4))
   } else {
-    expect save(atlas_of(4), "out", "list") fails io.Error { reason: :denied, .. }
+    expect save_in("out", atlas_of(4)) fails io.Error { reason: :denied, .. }
     expect has_picture(atlas_of(2)) and has_index(atlas_of(2))
   }
 
@@ -202,15 +217,15 @@ test "both files keep their permissions, and neither changes if one is read-only
 
 test "each page keeps its permissions, and nothing changes if one is read-only" {
   (number, mode) = (each(0..3), each(0o600, 0o664, 0o444))
-  save(pages_of(3, 2), "out", "list")
+  save_in("out", pages_of(3, 2))
   file_details.chmod("out/atlas-{number}.ppm", mode)
-  before = files_in("out")
+  before = contents_of("out")
 
   if mode == 0o444 {
-    expect save(pages_of(3, 4), "out", "list") fails io.Error { reason: :denied, .. }
-    expect files_in("out") == before
+    expect save_in("out", pages_of(3, 4)) fails io.Error { reason: :denied, .. }
+    expect contents_of("out") == before
   } else {
-    save(pages_of(3, 4), "out", "list")
+    save_in("out", pages_of(3, 4))
     expect has_picture(pages_of(3, 4)) and has_index(pages_of(3, 4))
   }
 
@@ -218,31 +233,28 @@ test "each page keeps its permissions, and nothing changes if one is read-only" 
 }
 
 test "nothing changes if a later page is a link" {
-  save(pages_of(2, 2), "out", "list")
+  save_in("out", pages_of(2, 2))
   file_details.make_symlink("atlas-0.ppm", "out/atlas-2.ppm")
-  before = files_in("out")
-  expect save(pages_of(3, 4), "out", "list") fails io.Error { reason: :link, .. }
-  expect files_in("out") == before
-}
-
-fn some_set(count: Int) -> PageSet {
-  if count == 0 { atlas_of(2) } else { pages_of(count, 2) }
+  before = contents_of("out")
+  expect save_in("out", pages_of(3, 4)) fails io.Error { reason: :link, .. }
+  expect contents_of("out") == before
 }
 
 test "a save removes the old index's pictures that it doesn't need, and no other file" {
-  (earlier, later) = (some_set(each(0..4)), some_set(each(0..4)))
-  save(earlier, "out", "list")
+  sets = [atlas_of(2), pages_of(1, 2), pages_of(2, 2), pages_of(3, 2)]
+  (earlier, later) = (each(sets), each(sets))
+  save_in("out", earlier)
   own = ["atlas-00.ppm", "atlas-3.ppm", "atlas-7.ppm", "notes"]
   for name in own { io.save("out/{name}", "mine") }
 
-  save(later, "out", "list")
+  save_in("out", later)
   expect io.list_names("out")
     == (files_of(later).map(file => file.0) + ["atlas.txt"] + own.map(name => copy name)).sorted()
   expect own.all(name => has_file(name, "mine"))
 }
 
 test "an index that's missing or can't be understood describes nothing" {
-  save(pages_of(2, 2), "out", "list")
+  save_in("out", pages_of(2, 2))
   match each(0..4) {
     0 => io.remove("out/atlas.txt")
     1 => io.save("out/atlas.txt", "pages 2 0\n")
@@ -250,41 +262,33 @@ test "an index that's missing or can't be understood describes nothing" {
     else => file_details.chmod("out/atlas.txt", 0o200)
   }
 
-  save(atlas_of(4), "out", "list")
+  save_in("out", atlas_of(4))
   expect has_picture(atlas_of(4)) and has_picture(pages_of(2, 2))
 }
 
 test "a stale page that's already gone doesn't stop a save" {
-  save(pages_of(3, 2), "out", "list")
+  save_in("out", pages_of(3, 2))
   io.remove("out/atlas-1.ppm")
-  save(atlas_of(4), "out", "list")
+  save_in("out", atlas_of(4))
   expect io.list_names("out") == ["atlas.ppm", "atlas.txt"]
 }
 
 test "nothing changes if a stale picture is read-only, a link or the list" {
-  earlier = some_set(each(0, 3))
-  save(earlier, "out", "list")
+  earlier = each(atlas_of(2), pages_of(3, 2))
+  save_in("out", earlier)
   stale: Path = "out/{files_of(earlier)[earlier.pictures.size - 1].0}"
-  before = files_in("out")
+  before = contents_of("out")
 
   expect save(pages_of(1, 4), "out", stale) fails WouldRemoveList {}
   file_details.chmod(stale, 0o444)
-  expect save(pages_of(1, 4), "out", "list") fails io.Error { reason: :denied, .. }
-  expect files_in("out") == before
+  expect save_in("out", pages_of(1, 4)) fails io.Error { reason: :denied, .. }
+  expect contents_of("out") == before
 
   io.remove(stale)
   file_details.make_symlink("atlas.txt", stale)
-  with_link = files_in("out")
-  expect save(pages_of(1, 4), "out", "list") fails io.Error { reason: :link, .. }
-  expect files_in("out") == with_link
-}
-
-// Everything below the working folder, with the bytes of each file.
-fn whole_tree() -> List<(Text, List<u8>)> {
-  top = io.Folder.open_to_read(".")
-  top.walk(enter: _ => true).map(entry => {
-    (entry.name, if entry.stat.kind == :file { top.read(entry.name) } else { [] })
-  })
+  with_link = contents_of("out")
+  expect save_in("out", pages_of(1, 4)) fails io.Error { reason: :link, .. }
+  expect contents_of("out") == with_link
 }
 
 type Naming = direct | roundabout | link | linked_folder | hard_link
@@ -314,8 +318,9 @@ fn save_unless_in_the_way(packed: PageSet, list_file: Path) -> Bool {
 }
 
 test "wherever the list is and however it's named, it's kept, and only refused if it has to be" {
-  (earlier, later) = (some_set(each(0, 2)), some_set(each(0, 1, 3)))
-  save(earlier, "out", "list")
+  earlier = each(atlas_of(2), pages_of(2, 2))
+  later = each(atlas_of(2), pages_of(1, 2), pages_of(3, 2))
+  save_in("out", earlier)
   place = each(
     "out/{each("atlas.txt", "atlas.ppm", "atlas-0.ppm", "atlas-1.ppm", "atlas-2.ppm", "list")}",
     "out/.atlas-drafts{each("", "/list", "/atlas.txt", "/a/.b/c/list", ".txt", "-old/list")}",
@@ -327,16 +332,16 @@ test "wherever the list is and however it's named, it's kept, and only refused i
   io.make_folders(system.any_path(place.cut_last('/').0))
   io.save(file, "mine")
   list_file = path_to(place, each(Naming.all))
-  before = whole_tree()
+  before = contents_of(".")
 
   if save_unless_in_the_way(later, list_file) {
     expect io.exists(file) and io.read(file) == "mine".bytes
     expect has_picture(later) and has_index(later)
   } else {
-    expect whole_tree() == before
+    expect contents_of(".") == before
 
     // The same save does away with the file when it isn't the list.
-    save(later, "out", "list")
+    save_in("out", later)
     expect not io.exists(file) or io.read(file) != "mine".bytes
   }
 }

@@ -60,6 +60,10 @@ fn contents_of(path: Path) -> List<(Text, FileKind, List<u8>)> {
   })
 }
 
+fn mode_of(path: Path) -> Int? { file_details.metadata(path, follow: false)?.mode }
+
+// A save that's cut short
+
 // Saves one set over another. Whatever fails, each picture is whole, and any index is theirs.
 // Returns whether the save succeeded.
 fn check_replacing(break_disk: fn(), mend_disk: fn()) -> Bool {
@@ -113,17 +117,6 @@ test "nor does a disk that fails" {
   if changes == most_changes { expect is_saved }
 }
 
-test "a file that can be written but not read is replaced, and survives a power cut" {
-  save_in("out", pages_of(2, 2))
-  name = each("atlas.txt", "atlas-1.ppm")
-  file_details.chmod("out/{name}", 0o200)
-  save_in("out", pages_of(2, 4))
-  Disk.restart(each(0..10))
-  expect mode_of("out/{name}") == 0o200
-  file_details.chmod("out/{name}", 0o600)
-  expect has_picture(pages_of(2, 4)) and has_index(pages_of(2, 4))
-}
-
 test "a disk that fills up at the last page leaves the folder as it was" {
   save_in("out", pages_of(3, 2))
   before = contents_of("out")
@@ -137,6 +130,55 @@ test "a disk that fills up at the last page leaves the folder as it was" {
   expect contents_of("out") == before
 }
 
+// Permissions
+
+test "both files keep their permissions, and neither changes if one is read-only" {
+  save_in("out", atlas_of(2))
+  usual = mode_of("out/atlas.ppm") else panic("it was saved")
+  modes = [usual, 0o600, 0o640, 0o664, 0o666, 0o400, 0o444]
+  (picture_mode, index_mode) = (each(modes), each(modes))
+  file_details.chmod("out/atlas.ppm", picture_mode)
+  file_details.chmod("out/atlas.txt", index_mode)
+
+  if (picture_mode & index_mode & 0o200) != 0 {
+    save_in("out", atlas_of(4))
+    expect has_picture(atlas_of(4)) and has_index(atlas_of(4))
+  } else {
+    expect save_in("out", atlas_of(4)) fails io.Error { reason: :denied, .. }
+    expect has_picture(atlas_of(2)) and has_index(atlas_of(2))
+  }
+
+  expect mode_of("out/atlas.ppm") == picture_mode and mode_of("out/atlas.txt") == index_mode
+}
+
+test "each page keeps its permissions, and nothing changes if one is read-only" {
+  (number, mode) = (each(0..3), each(0o600, 0o664, 0o444))
+  save_in("out", pages_of(3, 2))
+  file_details.chmod("out/atlas-{number}.ppm", mode)
+  before = contents_of("out")
+
+  if mode == 0o444 {
+    expect save_in("out", pages_of(3, 4)) fails io.Error { reason: :denied, .. }
+    expect contents_of("out") == before
+  } else {
+    save_in("out", pages_of(3, 4))
+    expect has_picture(pages_of(3, 4)) and has_index(pages_of(3, 4))
+  }
+
+  expect mode_of("out/atlas-{number}.ppm") == mode
+}
+
+test "a file that can be written but not read is replaced, and survives a power cut" {
+  save_in("out", pages_of(2, 2))
+  name = each("atlas.txt", "atlas-1.ppm")
+  file_details.chmod("out/{name}", 0o200)
+  save_in("out", pages_of(2, 4))
+  Disk.restart(each(0..10))
+  expect mode_of("out/{name}") == 0o200
+  file_details.chmod("out/{name}", 0o600)
+  expect has_picture(pages_of(2, 4)) and has_index(pages_of(2, 4))
+}
+
 test "a picture that can't be replaced keeps its index" {
   save_in("out", atlas_of(2))
   Fs.denied = ["out/atlas.ppm"]
@@ -144,15 +186,7 @@ test "a picture that can't be replaced keeps its index" {
   expect has_index(atlas_of(2))
 }
 
-test "links to an older atlas don't leave its index beside a new picture" {
-  save_in("out/v1", atlas_of(2))
-  file_details.make_symlink("v1/atlas.ppm", "out/atlas.ppm")
-  file_details.make_symlink("v1/atlas.txt", "out/atlas.txt")
-  save_in("out", atlas_of(4)) catch _ {}
-
-  is_new_picture = io.read("out/v1/atlas.ppm") == files_of(atlas_of(4))[0].1
-  expect io.read_text("out/v1/atlas.txt") == atlas_of(if is_new_picture { 4 } else { 2 }).index()
-}
+// Links
 
 // What a save may find under the name of one of its two files.
 type Found = nothing | file | link_to_older | hard_link_to_older | link_to_other | broken_link
@@ -188,50 +222,6 @@ test "whatever is in the folder, a save changes no other atlas, and only a link 
   }
 }
 
-fn mode_of(path: Path) -> Int? { file_details.metadata(path, follow: false)?.mode }
-
-test "a private index stays private" {
-  save_in("out", atlas_of(2))
-  file_details.chmod("out/atlas.txt", 0o600)
-  save_in("out", atlas_of(4))
-  expect mode_of("out/atlas.txt") == 0o600
-}
-
-test "both files keep their permissions, and neither changes if one is read-only" {
-  modes = [0o600, 0o640, 0o664, 0o666, 0o400, 0o444]
-  (picture_mode, index_mode) = (each(modes), each(modes))
-  save_in("out", atlas_of(2))
-  file_details.chmod("out/atlas.ppm", picture_mode)
-  file_details.chmod("out/atlas.txt", index_mode)
-
-  if (picture_mode & index_mode & 0o200) != 0 {
-    save_in("out", atlas_of(4))
-    expect has_picture(atlas_of(4)) and has_index(atlas_of(4))
-  } else {
-    expect save_in("out", atlas_of(4)) fails io.Error { reason: :denied, .. }
-    expect has_picture(atlas_of(2)) and has_index(atlas_of(2))
-  }
-
-  expect mode_of("out/atlas.ppm") == picture_mode and mode_of("out/atlas.txt") == index_mode
-}
-
-test "each page keeps its permissions, and nothing changes if one is read-only" {
-  (number, mode) = (each(0..3), each(0o600, 0o664, 0o444))
-  save_in("out", pages_of(3, 2))
-  file_details.chmod("out/atlas-{number}.ppm", mode)
-  before = contents_of("out")
-
-  if mode == 0o444 {
-    expect save_in("out", pages_of(3, 4)) fails io.Error { reason: :denied, .. }
-    expect contents_of("out") == before
-  } else {
-    save_in("out", pages_of(3, 4))
-    expect has_picture(pages_of(3, 4)) and has_index(pages_of(3, 4))
-  }
-
-  expect mode_of("out/atlas-{number}.ppm") == mode
-}
-
 test "nothing changes if a later page is a link" {
   save_in("out", pages_of(2, 2))
   file_details.make_symlink("atlas-0.ppm", "out/atlas-2.ppm")
@@ -239,6 +229,8 @@ test "nothing changes if a later page is a link" {
   expect save_in("out", pages_of(3, 4)) fails io.Error { reason: :link, .. }
   expect contents_of("out") == before
 }
+
+// Stale pictures
 
 test "a save removes the old index's pictures that it doesn't need, and no other file" {
   sets = [atlas_of(2), pages_of(1, 2), pages_of(2, 2), pages_of(3, 2)]
@@ -290,6 +282,8 @@ test "nothing changes if a stale picture is read-only, a link or the list" {
   expect save_in("out", pages_of(1, 4)) fails io.Error { reason: :link, .. }
   expect contents_of("out") == with_link
 }
+
+// Protecting the list
 
 type Naming = direct | roundabout | link | linked_folder | hard_link
 

@@ -12,7 +12,7 @@ import ./rounding { Rounding }
 import ./textures
 
 // The only thing that's ever saved is an atlas that was built, and so checked, in this run.
-claim before output.save(packed, _, _) {
+claim before output.save(packed, _) {
   any builder.build_pages returned built { identical(packed, built) }
 }
 
@@ -36,8 +36,8 @@ fn Options.rounding(self) -> Rounding {
   if @power_of_two { :power_of_two } else { :exact }
 }
 
-// The ways that a run can fail. Each one holds the message for the user.
-type Failure = seam(Text) | bad_input(Text) | write_failed(Text)
+// This is the user's mistake, while any other io.Error is a failure to save.
+data UnreadableList { cause: io.Error }
 
 fn run(options: Options) {
   // The atlas is built from the whole list, with the options that were asked for.
@@ -56,7 +56,7 @@ fn run(options: Options) {
   }
 
   // An engine that asks for powers of two gets them, and rounding up never passes the limit.
-  claim before output.save(packed, _, _) {
+  claim before output.save(packed, _) {
     every picture in packed.pictures {
       picture.is_within(options.max_size)
         and if options.power_of_two {
@@ -65,40 +65,19 @@ fn run(options: Options) {
     }
   }
 
-  claim before output.save(_, folder, _) { output.would_replace(folder) returned false }
+  claim before output.save(_, plan) { output.check_before_rendering(plan) returned _ }
 
-  (list_file, folder) = (options.list.path(), options.folder.path())
-  text = io.read_text(list_file) catch e { fail Failure.bad_input("{e}") }
-  list = textures.parse_list(text) catch e { fail Failure.bad_input(e.message()) }
-  lists = paging.split(list, options.padding, options.max_size, options.rounding()) catch e {
-    fail Failure.bad_input(e.message())
-  }
+  list_file = options.list.path()
+  text = io.read_text(list_file) catch cause { fail UnreadableList { cause } }
+  list = textures.parse_list(text)
+  lists = paging.split(list, options.padding, options.max_size, options.rounding())
 
   picture_names = pages.picture_names(lists.size, options.max_size)
-  is_in_the_way = output.would_replace(folder, picture_names, list_file) catch e {
-    fail Failure.write_failed("{e}")
-  }
+  plan = output.Plan { folder: options.folder.path(), picture_names, list_file }
+  output.check_before_rendering(plan)
 
-  if is_in_the_way {
-    fail Failure.bad_input("the atlas would replace the list of textures")
-  }
-
-  packed = builder.build_pages(
-    lists,
-    options.padding,
-    options.max_size,
-    options.rounding(),
-  ) catch e {
-    fail Failure.seam(e.message())
-  }
-
-  output.save(packed, folder, list_file) catch e {
-    fail match e {
-      output.WouldRemoveList(_) =>
-        Failure.bad_input("saving the atlas would remove the list of textures")
-      io.Error(reason) => Failure.write_failed("{reason}")
-    }
-  }
+  packed = builder.build_pages(lists, options.padding, options.max_size, options.rounding())
+  output.save(packed, plan)
 
   levels = packed.pictures.sum(picture => picture.entries.size)
   Console.print("checked {levels.with_noun("level", "levels")}, and found no seams")
@@ -126,15 +105,18 @@ fn main() -> u8 {
   }
 
   claim if output.save failed io.Error(_) { result == 3 }
-  claim if output.save failed output.WouldRemoveList(_) { result == 2 }
+  claim if output.save failed output.ListAtRisk(_) { result == 2 }
   claim if cli.read<Options> returned _ { (result == 0) == output.save returned _ }
 
   options = cli.read<Options>("atlas") catch e { return cli.report(e) }
   run(options) catch failure {
     return match failure {
-      :seam(message) => report_error(1, message)
-      :bad_input(message) => report_error(2, message)
-      :write_failed(message) => report_error(3, message)
+      builder.SeamFound(seam) => report_error(1, seam.message())
+      UnreadableList(unreadable) => report_error(2, "{unreadable.cause}")
+      textures.ListError(mistake) => report_error(2, mistake.message())
+      paging.TooLarge(refusal) => report_error(2, refusal.message())
+      output.ListAtRisk(risk) => report_error(2, risk.message)
+      io.Error(cause) => report_error(3, "{cause}")
     }
   }
 

@@ -9,59 +9,57 @@ const index_name = "atlas.txt"
 // New files wait here until they're all written.
 const drafts_name = ".atlas-drafts"
 
-// This is asked before any rendering, so it also fails if one of the new files' names is a link.
-pub fn would_replace(path: Path, picture_names: [Text], file: Path) -> Bool {
-  if io.stat(path)?.kind != :folder { return false }
-  folder = io.Folder.open_to_read(path)
-  names = [index_name] + picture_names
-  if is_one_of(folder, names, file) { return true }
-  for name in names { refuse_link(folder, name) }
-  false
+// Where a run will save its pictures, and the list that it has to spare.
+pub data Plan { folder: Path, picture_names: List<Text>, list_file: Path }
+
+// If the folder and the disk work, only the two checks below stop a save. They fail with this for
+// the list's sake, and with an io.Error for a file that can't be replaced or removed.
+pub table ListAtRisk | message: Str {
+  replaced           | "the atlas would replace the list of textures"
+  removed            | "saving the atlas would remove the list of textures"
 }
 
-// The list is one of the old index's pictures, or is among the drafts.
-pub data WouldRemoveList {}
+// Refuses a save if a file that it would write is the list, or a link.
+pub fn check_before_rendering(plan: Plan) {
+  if io.stat(plan.folder)?.kind != :folder { return }
+  folder = io.Folder.open_to_read(plan.folder)
+  names = [index_name] + plan.picture_names
+  if is_one_of(folder, names, plan.list_file) { fail ListAtRisk.replaced }
+  for name in names { refuse_link(folder, name) }
+}
 
-// Several files can't be replaced in one step. So the old index goes just before the pictures
-// change, and the new one comes last. A save that's cut short may leave no index, but never a wrong
-// one.
-pub fn save(packed: PageSet, path: Path, list_file: Path) {
+// Refuses a save that would remove the list, or replace or remove a link or a file that the user
+// may not write. Otherwise it returns the old pictures to remove. This needs the lock, since
+// another run may have saved while this one was rendering.
+fn check_under_lock(folder: io.Folder, plan: Plan) -> List<Text> {
+  check_replaceable(folder, index_name)
+  stale = stale_pictures(read_index(folder), plan.picture_names)
+  if is_one_of(folder, stale, plan.list_file) { fail ListAtRisk.removed }
+  if is_among_drafts(folder, plan.list_file) { fail ListAtRisk.removed }
+  for name in plan.picture_names + stale { check_replaceable(folder, name) }
+  stale
+}
+
+pub fn save(packed: PageSet, plan: Plan) {
+  proved require plan.picture_names == pages.picture_names(packed.pictures.size, packed.max_size)
+
   // Of the user's files, it only removes the index, and the pictures that only the old one
   // described.
   claim before io.Folder.remove(_, name, _) {
     name == index_name or name == drafts_name or any read_index returned text {
-      old_index.pictures_in(text).has(name)
-        and not pages.picture_names(packed.pictures.size, packed.max_size).has(name)
+      old_index.pictures_in(text).has(name) and not plan.picture_names.has(name)
     }
   }
 
   claim before io.Folder.remove_tree(_, name, _) {
-    name == drafts_name and is_among_drafts(file: list_file) returned false
+    name == drafts_name and is_among_drafts(file: plan.list_file) returned false
   }
 
   // A Folder follows no link, which could lead to a picture that has another index beside it.
-  folder = io.Folder.open_or_create(path)
+  folder = io.Folder.open_or_create(plan.folder)
   _lock = folder.lock()
-
-  names = pages.picture_names(packed.pictures.size, packed.max_size)
-  check_replaceable(folder, index_name)
-
-  // This needs the lock, since another run may have saved while this one was rendering.
-  stale = stale_pictures(read_index(folder), names)
-  if is_one_of(folder, stale, list_file) { fail WouldRemoveList {} }
-  if is_among_drafts(folder, list_file) { fail WouldRemoveList {} }
-  for name in names + stale { check_replaceable(folder, name) }
-
-  folder.remove_tree(drafts_name, durable: false)  // A run that was killed may have left it.
-  {
-    write_drafts(folder, packed, names)
-    publish_drafts(folder, names, stale)
-  } catch e {
-    folder.remove_tree(drafts_name) catch _ {}  // The first failure is the one to report.
-    fail e
-  }
-
-  folder.remove(drafts_name, durable: false)
+  stale = check_under_lock(folder, plan)
+  replace_files(folder, packed, plan.picture_names, stale)
 }
 
 // An index that's missing, or that this user can't read as text, describes nothing.
@@ -103,6 +101,19 @@ fn refuse_link(folder: io.Folder, name: Str) {
   if folder.stat(name)?.kind == :link { fail folder.error(name, :link) }
 }
 
+fn replace_files(folder: io.Folder, packed: PageSet, names: [Text], stale: [Text]) {
+  folder.remove_tree(drafts_name, durable: false)  // A run that was killed may have left it.
+  {
+    write_drafts(folder, packed, names)
+    publish_drafts(folder, names, stale)
+  } catch e {
+    folder.remove_tree(drafts_name) catch _ {}  // The first failure is the one to report.
+    fail e
+  }
+
+  folder.remove(drafts_name, durable: false)
+}
+
 fn draft_of(name: Str) -> Text { "{drafts_name}/{name}" }
 
 // The drafts are synced together, since there may be thousands.
@@ -134,6 +145,9 @@ fn is_unreadable(folder: io.Folder, name: Str) -> Bool {
   false
 }
 
+// Several files can't be replaced in one step. So the old index goes just before the pictures
+// change, and the new one comes last. A save that's cut short may leave no index, but never a wrong
+// one.
 fn publish_drafts(folder: io.Folder, names: [Text], stale: [Text]) {
   folder.remove(index_name)
   for name in stale { folder.remove(name, durable: false) }

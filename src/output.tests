@@ -44,7 +44,11 @@ fn has_index(packed: PageSet) -> Bool { has_file("atlas.txt", packed.index()) }
 // A save spares the user's list. This path leads to no file, so it never gets one refused.
 const no_list: Path = "no-such-list"
 
-fn save_in(folder: Path, packed: PageSet) { save(packed, folder, no_list) }
+fn plan_for(packed: PageSet, folder: Path, list_file: Path) -> Plan {
+  Plan { folder, picture_names: files_of(packed).map(file => file.0), list_file }
+}
+
+fn save_in(folder: Path, packed: PageSet) { save(packed, plan_for(packed, folder, no_list)) }
 
 // Returns everything below a folder, with the bytes of each file and the target of each link.
 fn contents_of(path: Path) -> List<(Text, FileKind, List<u8>)> {
@@ -271,7 +275,7 @@ test "nothing changes if a stale picture is read-only, a link or the list" {
   stale: Path = "out/{files_of(earlier)[earlier.pictures.size - 1].0}"
   before = contents_of("out")
 
-  expect save(pages_of(1, 4), "out", stale) fails WouldRemoveList {}
+  expect save(pages_of(1, 4), plan_for(pages_of(1, 4), "out", stale)) fails ListAtRisk.removed
   file_details.chmod(stale, 0o444)
   expect save_in("out", pages_of(1, 4)) fails io.Error { reason: :denied, .. }
   expect contents_of("out") == before
@@ -306,8 +310,9 @@ fn path_to(file: Str, naming: Naming) -> Path {
 
 // Makes the two calls that a run does, and returns false if it's refused for the list's sake.
 fn save_unless_in_the_way(packed: PageSet, list_file: Path) -> Bool {
-  if would_replace("out", files_of(packed).map(file => file.0), list_file) { return false }
-  save(packed, "out", list_file) catch WouldRemoveList(_) { return false }
+  plan = plan_for(packed, "out", list_file)
+  check_before_rendering(plan) catch ListAtRisk(_) { return false }
+  save(packed, plan) catch ListAtRisk(_) { return false }
   true
 }
 

@@ -1,10 +1,9 @@
 // One picture that holds many tiles, and the index of where they are.
+import ./lengths { MaxSize, Padding, Side }
 import ./light { Pixel }
-import ./packing { Layout, MaxSize, Side, Square }
+import ./packing { Layout, Square }
 import ./rounding { Rounding }
 import ./tiles { Tile }
-
-pub type Padding = Int where 0 <= it <= tiles.max_size
 
 // One mip level of one texture. Level 0 is the full size.
 pub data Sprite { name: Text, level: Int, tile: Tile<Pixel> }

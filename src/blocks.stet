@@ -1,6 +1,6 @@
 // Finds room for squares on a page. It places equal squares a block at a time, so it's quick to ask
 // whether a page could take more, however many it holds.
-import ./packing { MaxSize, Side }
+import ./lengths { MaxSize, Side }
 
 // Some squares of one size.
 pub data Run { side: Side, count: Int }

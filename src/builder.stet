@@ -1,8 +1,8 @@
 // Turns a list of textures into an atlas, or into the pages of one.
-import ./atlas { Atlas, Entry, Padding, Sprite }
+import ./atlas { Atlas, Entry, Sprite }
+import ./lengths { MaxSize, Padding }
 import ./light { Rgb }
 import ./mips
-import ./packing { MaxSize }
 import ./pages { PageSet }
 import ./patterns
 import ./rounding { Rounding }

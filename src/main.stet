@@ -2,10 +2,9 @@
 import cli
 import io
 import system
-import ./atlas { Padding }
 import ./builder
+import ./lengths { MaxSize, Padding }
 import ./output
-import ./packing { MaxSize }
 import ./pages { PageSet }
 import ./paging
 import ./rounding { Rounding }

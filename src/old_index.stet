@@ -1,5 +1,5 @@
 // Reads the index that an earlier run saved. What it describes may be removed, so this is strict.
-import ./atlas { Padding }
+import ./lengths { Padding }
 import ./pages
 import ./tiles { TileSize }
 

@@ -1,10 +1,6 @@
 // Lays out squares in one rectangle.
 import ./blocks { Block, Rectangle, Run }
-
-pub type Side = Int where it > 0
-
-// The most that a page's width or height may be.
-pub type MaxSize = Int where it >= 1
+import ./lengths { MaxSize, Side }
 
 // A square of pixels, whose top left one is at x and y.
 pub data Square { x: Int, y: Int, side: Side }

@@ -1,6 +1,6 @@
 // All that one run saves: a single atlas, or numbered pages, and the one index of them.
-import ./atlas { Atlas, Entry, Padding }
-import ./packing { MaxSize }
+import ./atlas { Atlas, Entry }
+import ./lengths { MaxSize, Padding }
 
 // Without a limit, the one picture is a plain atlas and not a page.
 pub type PageSet {

@@ -1,7 +1,7 @@
 // Decides which textures share a page. It goes by their sizes alone, so nothing is rendered yet.
-import ./atlas { Padding }
 import ./blocks { Run }
-import ./packing { MaxSize, Side }
+import ./lengths { MaxSize, Padding, Side }
+import ./packing
 import ./rounding { Rounding }
 import ./textures { Texture }
 

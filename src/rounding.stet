@@ -1,5 +1,5 @@
 // How the room that a picture's levels need becomes the size that's saved.
-import ./packing { MaxSize }
+import ./lengths { MaxSize }
 
 pub type Rounding = exact | power_of_two
 

@@ -39,13 +39,13 @@ spec fn are_free(gaps: [Rectangle], blocks: [Block], limit: Int) -> Bool {
   }
 }
 
-// More room can make `fit` choose worse, so this tries each limit from the one given downward.
-pub fn fit_at_most(runs: [Run], limit: MaxSize) -> List<Block>? {
+// More room can make `place_at` choose worse, so this tries each limit from the one given downward.
+pub fn place_at_or_below(runs: [Run], limit: MaxSize) -> List<Block>? {
   claim if result is some(blocks) { are_placed(blocks, limit) }
-  claim (result is none) == every side in least_side(runs)..=limit { fit(runs, side) is none }
+  claim (result is none) == every side in least_side(runs)..=limit { place_at(runs, side) is none }
 
   for side in reverse least_side(runs)..=limit {
-    if fit(runs, side) is some(blocks) { return blocks }
+    if place_at(runs, side) is some(blocks) { return blocks }
   }
 
   none
@@ -56,8 +56,9 @@ pub fn least_side(runs: [Run]) -> MaxSize {
   max(runs.sum(run => run.count * run.side * run.side).isqrt(), 1)
 }
 
-// Places the runs in order, so the largest should come first. Returns none if it finds no room.
-pub fn fit(runs: [Run], limit: MaxSize) -> List<Block>? {
+// Tries just this limit, and returns none if it finds no room. It places the runs in order, so the
+// largest should come first.
+pub fn place_at(runs: [Run], limit: MaxSize) -> List<Block>? {
   claim if result is some(blocks) { are_placed(blocks, limit) }
 
   var blocks = List<Block>()

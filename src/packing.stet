@@ -48,8 +48,19 @@ pub fn pack(sides: [Side]) -> Layout {
   best
 }
 
-// Returns what `pack` does if that's within the limit. Otherwise it looks for a layout that is, and
-// returns none if it finds no room.
+// How squares are laid out on a page: as `pack` has them, or else in these blocks.
+pub type Arrangement = usual | in_blocks(List<Block>)
+
+// Decides whether squares fit on a page, and how, given the longer side of their layout by `pack`.
+// What fits within one limit fits within every higher one.
+pub fn arrange(runs: [Run], usual_side: Int, limit: MaxSize) -> Arrangement? {
+  claim if result is some(:usual) { usual_side <= limit }
+  claim if result is some(:in_blocks(placed)) { blocks.are_placed(placed, limit) }
+
+  if usual_side <= limit { :usual } else { :in_blocks(try blocks.place_at_or_below(runs, limit)) }
+}
+
+// Lays out the squares as `arrange` decides, and returns none if they don't fit.
 pub fn pack_within(sides: [Side], limit: MaxSize?) -> Layout? {
   claim if result is some(layout) {
     layout.squares.size == sides.size
@@ -62,10 +73,12 @@ pub fn pack_within(sides: [Side], limit: MaxSize?) -> Layout? {
 
   usual = pack(sides)
   most = limit else return usual
-  if usual.longer_side() <= most { return usual }
-
   runs = sides.chunks_by(side => side).map(run => Run { side: run[0], count: run.size })
-  layout = fill_blocks(try blocks.fit_at_most(runs, most), most)
+  layout = match try arrange(runs, usual.longer_side(), most) {
+    :usual => return usual
+    :in_blocks(placed) => fill_blocks(placed, most)
+  }
+
   if layout.squares.map(square => square.side) != sides { panic("the blocks hold just their runs") }
   layout
 }
@@ -123,6 +136,7 @@ fn pack_shelves(sides: [Side], shelf_width: Int) -> Layout {
   claim every i in 0..sides.size { result.squares[i].side == sides[i] }
 
   var squares = List<Square>(), width = 0
+  squares.reserve(sides.size)
   var shelf_top = 0, shelf_bottom = 0
   var column_left = 0, column_right = 0, column_bottom = 0
   for side in sides {

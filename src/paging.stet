@@ -156,18 +156,13 @@ fn Load.runs(self, padding: Padding) -> List<Run> {
   runs
 }
 
-// Tries just this limit. It decides what shares a page, so trying harder would change users' files.
-fn Load.fits(self, padding: Padding, limit: MaxSize) -> Bool {
-  blocks.fit(@runs(padding), limit) is not none
-}
-
 // Returns the longer side of the atlas that these levels make when there's no limit.
 fn Load.usual_side(self, padding: Padding) -> Int {
   packing.pack(@runs(padding).flat_map(run => List<Side>.filled(run.count, run.side))).longer_side()
 }
 
-// Bundles that each have this load and area. A long list usually has only a few piles.
-data Pile { load: Load, area: Int, bundles: Deque<Bundle> }
+// Bundles that each have this load. A long list usually has only a few piles.
+data Pile { load: Load, area: Int, usual_side: Int, bundles: Deque<Bundle> }
 
 fn piles_of(list: [Texture], padding: Padding) -> List<Pile> {
   var bundles_by_load = Map<Load, Deque<Bundle>>()
@@ -176,29 +171,49 @@ fn piles_of(list: [Texture], padding: Padding) -> List<Pile> {
   }
 
   bundles_by_load.map((load, bundles) => {
-    Pile { load, area: load.runs(padding).sum(run => run.count * run.side * run.side), bundles }
+    area = load.runs(padding).sum(run => run.count * run.side * run.side)
+    Pile { load, area, usual_side: load.usual_side(padding), bundles }
   })
 }
 
+// Whether one of its bundles can be laid out on a page of its own.
 fn Pile.fits_alone(self, padding: Padding, limit: MaxSize) -> Bool {
-  blocks.fit_at_most(@load.runs(padding), limit) is not none or @load.usual_side(padding) <= limit
+  packing.arrange(@load.runs(padding), @usual_side, limit) is not none
 }
 
-// Returns a limit at which every bundle fits, given one that's too low.
+// Returns the lowest limit at which every bundle fits alone, given one that's too low.
 fn working_limit(piles: [Pile], padding: Padding, rounding: Rounding, too_low: MaxSize) -> MaxSize {
-  enough = piles.map(pile => pile.load.usual_side(padding)).max() else panic("a pile didn't fit")
+  enough = piles.map(pile => pile.usual_side).max() else panic("a pile didn't fit")
   bisect(rounding.up(enough), too_low, limit => {
     piles.all(pile => pile.fits_alone(padding, rounding.down(limit)))
   })
 }
 
 // A page that's being filled.
-data Page { limit: MaxSize, padding: Padding, load: Load = Load {}, area: Int = 0 }
+data Page {
+  limit: MaxSize,
+  padding: Padding,
+  load: Load = Load {},
+  area: Int = 0,
+  bundles: List<Bundle> = [],
+}
 
-// Returns how many more of the pile's load the page can take, up to `most`.
+// Returns how many more of the pile's bundles can share the page, up to `most`. It only tries
+// blocks at the limit itself, so it may miss room that `packing.arrange` would find. But trying
+// harder would change users' files.
 fn Page.room_for(self, pile: Pile, most: Int) -> Int {
   by_area = (@limit * @limit - @area) / pile.area
-  bisect(0, min(most, by_area) + 1, copies => @load.plus(copies, pile.load).fits(@padding, @limit))
+  bisect(0, min(most, by_area) + 1, copies => {
+    blocks.place_at(@load.plus(copies, pile.load).runs(@padding), @limit) is not none
+  })
+}
+
+fn Page.take_from(edit self, edit pile: Pile, copies: Int) {
+  @load = @load.plus(copies, pile.load)
+  @area += copies * pile.area
+  for _ in 0..copies {
+    @bundles.push(pile.bundles.pop_front() else panic("they were counted"))
+  }
 }
 
 // Returns each bundle's page. Each page in turn takes all that it can of each pile, starting with
@@ -210,17 +225,16 @@ fn deal(take piles: List<Pile>, padding: Padding, limit: MaxSize) -> Map<Bundle,
   var page_of = Map<Bundle, Int>(), number = 0
   while not piles.is_empty() {
     var page = copy empty
-    for edit pile in piles {
-      // A bundle always fits alone, though perhaps only in its usual layout or a lower limit's.
-      copies = max(page.room_for(pile, pile.bundles.size), if page.area == 0 { 1 } else { 0 })
-      if copies == 0 { continue }
-      page.load = page.load.plus(copies, pile.load)
-      page.area += copies * pile.area
-      for _ in 0..copies {
-        page_of[pile.bundles.pop_front() else panic("they were counted")] = number
-      }
+
+    // Every bundle fits alone, so a page can always begin with one.
+    edit first = piles[0]
+    page.take_from(edit first, max(page.room_for(first, first.bundles.size), 1))
+    for edit pile in piles[1..] {
+      copies = page.room_for(pile, pile.bundles.size)
+      if copies > 0 { page.take_from(edit pile, copies) }
     }
 
+    for bundle in take page.bundles { page_of[bundle] = number }
     piles.retain(pile => not pile.bundles.is_empty())
     number += 1
   }
@@ -228,8 +242,8 @@ fn deal(take piles: List<Pile>, padding: Padding, limit: MaxSize) -> Map<Bundle,
   page_of
 }
 
-// Moves from a number that works toward one that doesn't, and returns the last that it found to
-// work. More room doesn't always help a packer, so one that's further on might work too.
+// Searches between a number that works and one that doesn't. It returns one that works, and is next
+// to one that doesn't.
 fn bisect(start: Int, end: Int, works: fn(Int) -> Bool) -> Int {
   var good = start, bad = end
   while (bad - good).abs() > 1 {

@@ -131,8 +131,9 @@ test "a group whose own atlas is just within the limit is never refused" (
 
 test "nor is one that only fits in its usual layout" {
   list = [texture_of("a", 1, "g"), texture_of("b", 8, "g"), texture_of("c", 8, "g")]
-  expect not load_of(list).fits(3, 32) and load_of(list).usual_side(3) == 32
-  expect blocks.fit_at_most(load_of(list).runs(3), 32) is none
+  expect load_of(list).usual_side(3) == 32
+  expect blocks.place_at(load_of(list).runs(3), 32) is none
+  expect blocks.place_at_or_below(load_of(list).runs(3), 32) is none
   check_pages(list + many(5, 1), 3, 32)
 }
 

@@ -1,4 +1,4 @@
-// One picture that holds many tiles, and the index of where they are.
+// One picture that holds many tiles, and where each of them is.
 import ./lengths { MaxSize, Padding, Side }
 import ./light { Pixel }
 import ./packing { Layout, Square }
@@ -186,37 +186,4 @@ fn bytes_of(row: [Pixel]) -> List<u8> {
   var bytes = List<u8>()
   for pixel in row { bytes.extend([pixel.red, pixel.green, pixel.blue]) }
   bytes
-}
-
-// Returns the text of atlas.txt, which has one line for each entry.
-pub fn Atlas.index(self) -> Text {
-  claim result.bytes == heading(self) + lines_for(in_index_order(@entries))
-
-  var text = "# atlas WIDTH HEIGHT PADDING\natlas {@width} {@height} {@padding}\n"
-  text.add("# tile NAME LEVEL X Y SIZE\n")
-  sorted = in_index_order(@entries)
-  for at, entry in sorted {
-    invariant text.bytes == heading(self) + lines_for(sorted[..at])
-
-    text.add("tile {entry.name} {entry.level} {entry.x} {entry.y} {entry.size}\n")
-  }
-
-  text
-}
-
-fn in_index_order(entries: [Entry]) -> List<Entry> {
-  claim is_permutation(result, entries)
-
-  entries.sorted_by(entry => (entry.name[..], entry.level))
-}
-
-spec fn heading(packed: Atlas) -> [u8] {
-  "# atlas WIDTH HEIGHT PADDING\natlas {packed.width} {packed.height} {packed.padding}\n".bytes
-    + "# tile NAME LEVEL X Y SIZE\n".bytes
-}
-
-spec fn lines_for(entries: [Entry]) -> [u8] {
-  entries.flat_map(
-    entry => "tile {entry.name} {entry.level} {entry.x} {entry.y} {entry.size}\n".bytes
-  )
 }

@@ -1,3 +1,6 @@
+import ./index
+import ./pages { PageSet }
+
 // Each pixel's red is a letter, so that a picture can be read as text.
 fn lettered(name: Str, level: Int, lines: [Str]) -> Sprite {
   tile = tiles.filled_by(lines.size, (x, y) => Pixel { red: lines[y][x], green: '1', blue: '2' })
@@ -7,6 +10,8 @@ fn lettered(name: Str, level: Int, lines: [Str]) -> Sprite {
 fn Atlas.letters(self) -> List<Text> {
   @rows.map(row => row.map(pixel => if pixel == background { '.' } else { pixel.red }).utf8_lossy())
 }
+
+fn index_of(picture: Atlas) -> Text { index.text_of(PageSet([picture], picture.padding, none)) }
 
 test "padding comes from the opposite edge, and its corners from the opposite corner" {
   atlas = Atlas([lettered("a", 0, ["abcd", "efgh", "ijkl", "mnop"])], 1)
@@ -18,21 +23,13 @@ test "padding that's wider than the tile goes on repeating it" {
   expect atlas.letters().join("") == ("dc".repeat(4) + "ba".repeat(4)).repeat(4)
 }
 
-test "the index goes by name and level, and points inside the padding" {
+test "each entry points inside its padding" {
   atlas = Atlas(
     [lettered("sand", 0, ["ab", "cd"]), lettered("sand", 1, ["e"]), lettered("moss", 0, ["m"])],
     1,
   )
   expect atlas.letters() == ["dcdc..", "baba..", "dcdc..", "baba..", "eeemmm", "eeemmm", "eeemmm"]
-  expect atlas.index() == """
-    # atlas WIDTH HEIGHT PADDING
-    atlas 6 7 1
-    # tile NAME LEVEL X Y SIZE
-    tile moss 0 4 5 1
-    tile sand 0 1 1 2
-    tile sand 1 1 5 1
-
-    """
+  expect atlas.entries.map(entry => (entry.x, entry.y)) == [(1, 1), (1, 5), (4, 5)]
 }
 
 test "a PPM has its header, and then each row's red, green and blue" {
@@ -48,7 +45,7 @@ test "rounding up adds black at the right and the bottom, and moves nothing" {
   expect atlas.letters() == [
     "pmnopm..", "dabcda..", "hefghe..", "lijkli..", "pmnopm..", "dabcda..", "........", "........",
   ]
-  expect atlas.index() == Atlas(sprites, 1).index().replace("atlas 6 6 1", "atlas 8 8 1")
+  expect index_of(atlas) == index_of(Atlas(sprites, 1)).replace("atlas 6 6 1", "atlas 8 8 1")
 }
 
 test "each side is rounded on its own" {

@@ -1,7 +1,7 @@
 // The folder that holds an atlas's pictures and their index.
 import file_changes
 import io
-import ./old_index
+import ./index
 import ./pages { PageSet }
 
 const index_name = "atlas.txt"
@@ -47,7 +47,7 @@ pub fn save(packed: PageSet, plan: Plan) {
   // described.
   claim before io.Folder.remove(_, name, _) {
     name == index_name or name == drafts_name or any read_index returned text {
-      old_index.pictures_in(text).has(name) and not plan.picture_names.has(name)
+      index.pictures_in(text).has(name) and not plan.picture_names.has(name)
     }
   }
 
@@ -67,13 +67,13 @@ fn read_index(folder: io.Folder) -> Text {
   folder.read_text(index_name) catch io.Error { reason: :missing | :not_utf8 | :denied, .. } { "" }
 }
 
-fn stale_pictures(index: Str, new_names: [Text]) -> List<Text> {
+fn stale_pictures(old_index: Str, new_names: [Text]) -> List<Text> {
   claim every name: Text {
-    result.has(name) == (old_index.pictures_in(index).has(name) and not new_names.has(name))
+    result.has(name) == (index.pictures_in(old_index).has(name) and not new_names.has(name))
   }
 
   kept = Set.of(new_names)
-  old_index.pictures_in(index).filter(name => not kept.has(name))
+  index.pictures_in(old_index).filter(name => not kept.has(name))
 }
 
 // Goes by the file's identity, since it may have been named in any way. `io.is_same_file` would
@@ -119,7 +119,7 @@ fn draft_of(name: Str) -> Text { "{drafts_name}/{name}" }
 // The drafts are synced together, since there may be thousands.
 fn write_drafts(folder: io.Folder, packed: PageSet, names: [Text]) {
   folder.make_folders(drafts_name, durable: false)
-  write_draft(folder, index_name, add => add(packed.index()))
+  write_draft(folder, index_name, add => add(index.text_of(packed)))
   for number, name in names {
     write_draft(folder, name, add => packed.pictures[number].write_ppm(add))
   }

@@ -1,25 +1,19 @@
 import file_details
 import system { FakeDisk, FileKind }
-import ./atlas { Atlas, Sprite }
-import ./light { Pixel }
-import ./tiles
+import ./atlas { Atlas }
+import ./helpers { picture_of }
 
 with Fs, Disk, FileInfo, FileControl = FakeDisk.new()
 
 // Holds one whole texture, named by its size, since any less isn't an atlas that a save removes.
-fn picture_of(size: Int) -> Atlas {
-  sprites = List.filled_by(size.bit_width(), level => {
-    tile = tiles.filled_by(size >> level, (_, _) => Pixel { red: 1, green: 2, blue: 3 })
-    Sprite { name: "a{size}", level, tile }
-  })
-
-  Atlas(sprites, 0)
+fn whole_texture(size: Int) -> Atlas {
+  picture_of(List.filled_by(size.bit_width(), level => ("a{size}", level, size >> level)), 0)
 }
 
-fn atlas_of(size: Int) -> PageSet { PageSet([picture_of(size)], 0, none) }
+fn atlas_of(size: Int) -> PageSet { PageSet([whole_texture(size)], 0, none) }
 
 fn pages_of(count: Int, size: Int) -> PageSet {
-  PageSet(List.filled_by(count, number => picture_of(size << number)), 0, 128)
+  PageSet(List.filled_by(count, number => whole_texture(size << number)), 0, 128)
 }
 
 // Returns the name and the bytes of each picture.
@@ -39,7 +33,7 @@ fn has_picture(packed: PageSet) -> Bool {
   files_of(packed).all(((name, bytes)) => has_file(name, bytes))
 }
 
-fn has_index(packed: PageSet) -> Bool { has_file("atlas.txt", packed.index()) }
+fn has_index(packed: PageSet) -> Bool { has_file("atlas.txt", index.text_of(packed)) }
 
 // A save spares the user's list. This path leads to no file, so it never gets one refused.
 const no_list: Path = "no-such-list"
@@ -207,10 +201,10 @@ fn leave(found: Found, name: Literal, other_name: Path) {
 }
 
 test "whatever is in the folder, a save changes no other atlas, and only a link can stop it" {
-  (picture, index) = (each(Found.all), each(Found.all))
+  (as_picture, as_index) = (each(Found.all), each(Found.all))
   save_in("out/v1", atlas_of(2))
-  leave(picture, "atlas.ppm", "atlas.txt")
-  leave(index, "atlas.txt", "atlas.ppm")
+  leave(as_picture, "atlas.ppm", "atlas.txt")
+  leave(as_index, "atlas.txt", "atlas.ppm")
   older = contents_of("out/v1")
 
   var is_saved = true
@@ -220,9 +214,11 @@ test "whatever is in the folder, a save changes no other atlas, and only a link 
   if is_saved {
     expect has_picture(atlas_of(4)) and has_index(atlas_of(4))
   } else {
-    expect [picture, index].any(found => found is :link_to_older | :link_to_other | :broken_link)
-    if picture is :file | :hard_link_to_older { expect has_picture(atlas_of(2)) }
-    if index is :file | :hard_link_to_older { expect has_index(atlas_of(2)) }
+    expect [as_picture, as_index].any(
+      found => found is :link_to_older | :link_to_other | :broken_link
+    )
+    if as_picture is :file | :hard_link_to_older { expect has_picture(atlas_of(2)) }
+    if as_index is :file | :hard_link_to_older { expect has_index(atlas_of(2)) }
   }
 }
 
@@ -254,7 +250,7 @@ test "an index that's missing or can't be understood describes nothing" {
   match each(0..4) {
     0 => io.remove("out/atlas.txt")
     1 => io.save("out/atlas.txt", "pages 2 0\n")
-    2 => io.save("out/atlas.txt", concat([pages_of(2, 2).index(), [0xff]]))
+    2 => io.save("out/atlas.txt", concat([index.text_of(pages_of(2, 2)), [0xff]]))
     else => file_details.chmod("out/atlas.txt", 0o200)
   }
 

@@ -1,7 +1,44 @@
 import ./builder
+import ./helpers { picture_of }
 import ./paging
 import ./rounding { Rounding }
 import ./textures
+
+// Writing an index
+
+test "without a limit, the index gives the atlas's size, and its tiles by name and level" {
+  picture = picture_of([("sand", 0, 2), ("sand", 1, 1), ("moss", 0, 1)], 1)
+  expect text_of(PageSet([picture], 1, none)) == """
+    # atlas WIDTH HEIGHT PADDING
+    atlas 6 7 1
+    # tile NAME LEVEL X Y SIZE
+    tile moss 0 4 5 1
+    tile sand 0 1 1 2
+    tile sand 1 1 5 1
+
+    """
+  expect text_of(PageSet([picture_of([("moss", 0, 1)], 1)], 1, none))
+    == "# atlas WIDTH HEIGHT PADDING\natlas 3 3 1\n# tile NAME LEVEL X Y SIZE\ntile moss 0 1 1 1\n"
+}
+
+test "the index lists the pages, and then the tiles of them all by name and level" {
+  first = picture_of([("sand", 0, 2), ("sand", 1, 1), ("ash", 0, 1)], 1)
+  expect text_of(PageSet([first, picture_of([("moss", 0, 1)], 1)], 1, 7)) == """
+    # pages COUNT PADDING
+    pages 2 1
+    # page NUMBER WIDTH HEIGHT
+    page 0 6 7
+    page 1 3 3
+    # tile NAME LEVEL X Y SIZE PAGE
+    tile ash 0 4 5 1 0
+    tile moss 0 1 1 1 1
+    tile sand 0 1 1 2 0
+    tile sand 1 1 5 1 0
+
+    """
+}
+
+// Reading an old index
 
 const one_atlas = "# atlas WIDTH HEIGHT PADDING\natlas 5 5 2\ntile été 0 2 2 1\n"
 const two_pages = "pages 2 2\npage 0 5 5\npage 1 5 5\ntile a 0 2 2 1 1\ntile page 0 2 2 1 0\n"
@@ -205,5 +242,5 @@ test "every index that the builder writes describes its pictures" (
   max_size = limit.map(side => Int(side))
   lists = paging.split(textures.parse_list(text), padding, max_size, rounding)
   packed = builder.build_pages(lists, padding, max_size, rounding)
-  expect pictures_in(packed.index()) == pages.picture_names(lists.size, max_size)
+  expect pictures_in(text_of(packed)) == pages.picture_names(lists.size, max_size)
 }

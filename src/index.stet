@@ -124,14 +124,14 @@ data Level { texture: Str, number: Size, x: Size, y: Size, size: Size, page: Siz
 // line is understood, and what they say is possible.
 pub fn pictures_in(text: Str) -> List<Text> {
   lines = text.lines().filter(line => not line.is_blank() and not line.starts_with("#"))
-  var index = parse_atlas(lines) else parse_pages(lines) else return []
-  index.levels.sort_by(level => (level.texture, level.number))
-  if not index.is_possible() { return [] }
-  index.pictures.map(picture => picture.name)
+  index = parse_index(lines) else return []
+  names = index.pictures.map(picture => picture.name)
+  if index.is_possible() { names } else { [] }
 }
 
-// The levels have to be sorted, by texture and then by number.
-fn Index.is_possible(self) -> Bool {
+// It takes the index, so that it can sort the levels without copying them.
+fn Index.is_possible(take self) -> Bool {
+  @levels.sort_by(level => (level.texture, level.number))
   Padding.of(@padding) is not none
     and @levels.all(level => @has_room_for(level))
     and Set.of(@levels.map(level => level.page)).size == @pictures.size
@@ -152,45 +152,53 @@ fn is_mip_chain(chain: [Level]) -> Bool {
   }
 }
 
-fn parse_atlas(lines: [Str]) -> Index? {
-  [width, height, padding] = try numbers_in(try lines.first(), "atlas") else return none
-  var levels = List<Level>()
-  for line in lines[1..] {
-    [number, x, y, size] = try numbers_in(line, "tile") else return none
-    levels.push(Level { texture: try line.words().get(1), number, x, y, size, page: 0 })
+fn parse_index(lines: [Str]) -> Index? {
+  words = (try lines.first()).words().list()
+  match (try words.first(), try parse_numbers(words[1..])) {
+    ("atlas", [width, height, padding]) => Index {
+      padding,
+      pictures: [Picture { name: pages.atlas_name, width, height }],
+      levels: try parse_levels(lines[1..], is_paged: false),
+    }
+    ("pages", [count, padding]) if count < lines.size => Index {
+      padding,
+      pictures: try parse_pages(lines[1..count + 1]),
+      levels: try parse_levels(lines[count + 1..], is_paged: true),
+    }
+    else => none
   }
-
-  Index { padding, pictures: [Picture { name: pages.atlas_name, width, height }], levels }
 }
 
-fn parse_pages(lines: [Str]) -> Index? {
-  [count, padding] = try numbers_in(try lines.first(), "pages") else return none
-  if count >= lines.size { return none }
-
-  var pictures = List<Picture>(), levels = List<Level>()
-  for number, line in lines[1..count + 1] {
-    [page, width, height] = try numbers_in(line, "page") else return none
+fn parse_pages(lines: [Str]) -> List<Picture>? {
+  var pictures = List<Picture>()
+  for number, line in lines {
+    words = line.words().list()
+    ["page", ..] = words else return none
+    [page, width, height] = try parse_numbers(words[1..]) else return none
     if page != number { return none }
     pictures.push(Picture { name: pages.page_name(page), width, height })
   }
 
-  for line in lines[count + 1..] {
-    [number, x, y, size, page] = try numbers_in(line, "tile") else return none
-    levels.push(Level { texture: try line.words().get(1), number, x, y, size, page })
-  }
-
-  Index { padding, pictures, levels }
+  pictures
 }
 
-// Returns the numbers in a line that has this keyword, a name if it's a tile's, and only numbers.
-fn numbers_in(line: Str, keyword: Str) -> List<Size>? {
-  words = line.words().list()
-  if words.first() != keyword { return none }
-
-  var numbers = List<Size>()
-  for word in try words.slice(if keyword == "tile" { 2 } else { 1 }, words.size) {
-    numbers.push(try Size.of(try word.parse_digits(10)))
+fn parse_levels(lines: [Str], is_paged: Bool) -> List<Level>? {
+  var levels = List<Level>()
+  for line in lines {
+    words = line.words().list()
+    ["tile", texture, ..] = words else return none
+    levels.push(match try parse_numbers(words[2..]) {
+      [number, x, y, size] if not is_paged => Level { texture, number, x, y, size, page: 0 }
+      [number, x, y, size, page] if is_paged => Level { texture, number, x, y, size, page }
+      else => return none
+    })
   }
 
+  levels
+}
+
+fn parse_numbers(words: [Str]) -> List<Size>? {
+  var numbers = List<Size>()
+  for word in words { numbers.push(try Size.of(try word.parse_digits(10))) }
   numbers
 }

@@ -57,6 +57,7 @@ test "an index with anything wrong describes nothing" {
     "atlas 5 5",
     "{one_atlas}tile a 1 2",
     "{one_atlas}tile",
+    "{one_atlas}tile a 0 2 2 1 0",
     "{one_atlas}{two_pages}",
     "pages 8 2\n",
     "pages 9999999999999999 2\npage 0 5 5\n",

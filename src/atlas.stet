@@ -3,6 +3,7 @@ import ./lengths { MaxSize, Padding, Side }
 import ./light { Pixel }
 import ./packing { Layout, Square }
 import ./rounding { Rounding }
+import ./sizing { Sizing }
 import ./tiles { Tile }
 
 // One mip level of one texture. Level 0 is the full size.
@@ -73,24 +74,20 @@ const background = Pixel { red: 0, green: 0, blue: 0 }
 
 // Packs and paints the sprites. They take the least room if the largest come first. With a limit,
 // they have to be in that order, and be a page that `paging.split` chose.
-pub fn Atlas.new(
-  sprites: [Sprite],
-  padding: Padding,
-  max_size: MaxSize? = none,
-  rounding: Rounding = :exact,
-) -> Atlas {
-  claim result.is_within(max_size)
-  claim rounding.allows(result.width) and rounding.allows(result.height)
-  claim result.padding == padding and result.entries.size == sprites.size
+pub fn Atlas.new(sprites: [Sprite], sizing: Sizing) -> Atlas {
+  claim result.is_within(sizing.max_size)
+  claim sizing.rounding.allows(result.width) and sizing.rounding.allows(result.height)
+  claim result.padding == sizing.padding and result.entries.size == sprites.size
   claim every i in 0..sprites.size { describes(result.entries[i], sprites[i]) }
   claim every i in 0..sprites.size {
-    shows(result.rows, result.entries[i], sprites[i].tile, padding)
+    shows(result.rows, result.entries[i], sprites[i].tile, sizing.padding)
   }
 
-  claim if max_size is none {
-    follows(result, packing.pack(sides_of(sprites, padding)), rounding)
+  claim if sizing.max_size is none {
+    follows(result, packing.pack(sides_of(sprites, sizing.padding)), sizing.rounding)
   }
 
+  Sizing { padding, max_size, rounding } = sizing
   sides = sides_of(sprites, padding)
   room = max_size.map(limit => rounding.down(limit))
   layout = packing.pack_within(sides, room) else panic("a page has room for its levels")
@@ -109,8 +106,8 @@ pub fn Atlas.new(
 
 // Without a limit, rounding only makes the picture larger, and moves no level.
 pub proof fn rounding_moves_nothing(sprites: [Sprite], padding: Padding, rounding: Rounding) {
-  claim if Atlas(sprites, padding) returns plain {
-    if Atlas(sprites, padding, none, rounding) returns rounded {
+  claim if Atlas(sprites, Sizing { padding, max_size: none, rounding: :exact }) returns plain {
+    if Atlas(sprites, Sizing { padding, max_size: none, rounding }) returns rounded {
       rounded.entries == plain.entries
         and rounded.width == rounding.up(plain.width)
         and rounded.height == rounding.up(plain.height)

@@ -1,12 +1,11 @@
 // Turns a list of textures into an atlas, or into the pages of one.
 import ./atlas { Atlas, Entry, Sprite }
-import ./lengths { MaxSize, Padding }
 import ./light { Rgb }
 import ./mips
 import ./pages { PageSet }
 import ./patterns
-import ./rounding { Rounding }
 import ./seams
+import ./sizing { Sizing }
 import ./textures { Texture }
 import ./tiles { Tile }
 
@@ -17,20 +16,18 @@ pub fn SeamFound.message(self) -> Text {
 }
 
 // Builds a picture for each of the lists that `paging.split` returned.
-pub fn build_pages(
-  lists: [List<Texture>],
-  padding: Padding,
-  max_size: MaxSize?,
-  rounding: Rounding,
-) -> PageSet {
-  require max_size is not none or lists.size == 1
+pub fn build_pages(lists: [List<Texture>], sizing: Sizing) -> PageSet {
+  require sizing.max_size is not none or lists.size == 1
 
   claim if fails { build failed _ }
-  claim if succeeds { result.padding == padding and result.max_size == max_size }
+  claim if succeeds {
+    result.padding == sizing.padding and result.max_size == sizing.max_size
+  }
+
   claim if succeeds { result.pictures.size == lists.size }
   claim if succeeds {
     every picture in result.pictures {
-      rounding.allows(picture.width) and rounding.allows(picture.height)
+      sizing.rounding.allows(picture.width) and sizing.rounding.allows(picture.height)
     }
   }
 
@@ -43,19 +40,17 @@ pub fn build_pages(
   }
 
   var pictures = List<Atlas>()
-  for list in lists { pictures.push(build(list, padding, max_size, rounding)) }
-  PageSet(pictures, padding, max_size)
+  for list in lists { pictures.push(build(list, sizing)) }
+  PageSet(pictures, sizing.padding, sizing.max_size)
 }
 
-pub fn build(
-  list: [Texture],
-  padding: Padding,
-  max_size: MaxSize? = none,
-  rounding: Rounding = :exact,
-) -> Atlas {
-  claim if succeeds { result.padding == padding and result.is_within(max_size) }
+pub fn build(list: [Texture], sizing: Sizing) -> Atlas {
   claim if succeeds {
-    rounding.allows(result.width) and rounding.allows(result.height)
+    result.padding == sizing.padding and result.is_within(sizing.max_size)
+  }
+
+  claim if succeeds {
+    sizing.rounding.allows(result.width) and sizing.rounding.allows(result.height)
   }
 
   // Nothing but the seam check can refuse a list.
@@ -91,7 +86,7 @@ pub fn build(
   }
 
   sprites.sort_by(sprite => -sprite.tile.size)
-  Atlas(sprites, padding, max_size, rounding)
+  Atlas(sprites, sizing)
 }
 
 fn levels_of(texture: Texture) -> List<Tile<Rgb>> {

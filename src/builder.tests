@@ -1,11 +1,15 @@
 import crc
+import ./helpers { exact }
+import ./lengths { MaxSize }
 import ./light { Pixel }
 import ./paging
 import ./textures { Kind, Ramp }
 
 test "every level of every texture is in the atlas once" {
   list = textures.parse_list("a clouds 2 1 red blue\nb clouds 8 2 tan green\nc clouds 1 1 red tan")
-  expect build(list, 1).entries.map(entry => "{entry.name}{entry.level}:{entry.size}").join(" ")
+  expect build(list, exact(1, none)).entries
+      .map(entry => "{entry.name}{entry.level}:{entry.size}")
+      .join(" ")
     == "b0:8 b1:4 a0:2 b2:2 a1:1 b3:1 c0:1"
 }
 
@@ -14,7 +18,7 @@ type Halvings = Int where 0 <= it <= 5
 test "no texture has a seam" (kind: Kind, halvings: Halvings, cells: u8, ramp: Ramp, seed: u64) {
   size = 1 << halvings
   texture = Texture { name: "a", kind, size, period: 1 + Int(cells) % size, ramp, seed }
-  expect build([texture], 1).entries.size == halvings + 1
+  expect build([texture], exact(1, none)).entries.size == halvings + 1
 }
 
 test "a tile that's cut from a larger one is refused" {
@@ -54,7 +58,7 @@ fn cut_out(packed: Atlas, name: Str) -> List<Pixel> {
 }
 
 fn checksum_of_look(description: Str) -> u32 {
-  pixels = cut_out(build(textures.parse_list("a {description}"), 2), "a")
+  pixels = cut_out(build(textures.parse_list("a {description}"), exact(2, none)), "a")
   crc.crc32(0, pixels.flat_map(pixel => [pixel.red, pixel.green, pixel.blue]))
 }
 
@@ -77,33 +81,34 @@ test checksum_of_look {
 test "a look doesn't depend on the name, the other textures or the padding" {
   (kind, name, padding) = (each(Kind.all), each("b", "a-longer-name", "été"), each(0, 3))
   description = "{kind.name} 8 2 navy tan seed=5"
-  alone = build(textures.parse_list("a {description}"), 2)
+  alone = build(textures.parse_list("a {description}"), exact(2, none))
   list = textures.parse_list("x moss 16 3 red blue\n{name} {description}\ny sand 8 1 red blue")
-  expect cut_out(build(list, padding), name) == cut_out(alone, "a")
+  expect cut_out(build(list, exact(padding, none)), name) == cut_out(alone, "a")
 }
 
 test "without a limit, groups change nothing" {
   list =
     "a moss 8 2 red blue{each("", " group=x")}\nb sand 4 2 red blue\nc stone 8 2 red tan group=x"
-  expect build(textures.parse_list(list), 2)
-    == build(textures.parse_list(list.replace("group=x", "")), 2)
+  expect build(textures.parse_list(list), exact(2, none))
+    == build(textures.parse_list(list.replace("group=x", "")), exact(2, none))
 }
 
 fn paged(text: Str, max_size: MaxSize?) -> PageSet {
-  build_pages(paging.split(textures.parse_list(text), 2, max_size), 2, max_size, :exact)
+  sizing = exact(2, max_size)
+  build_pages(paging.split(textures.parse_list(text), sizing), sizing)
 }
 
 const mixed =
   "d moss 16 3 red blue\nc sand 8 1 red tan\nb stone 16 2 red tan\na clouds 2 1 red blue"
 
 test "an atlas that's within the limit is the one page" {
-  whole = build(textures.parse_list(mixed), 2)
+  whole = build(textures.parse_list(mixed), exact(2, none))
   limit: MaxSize? = each(none, max(whole.width, whole.height), 4096)
   expect paged(mixed, limit).pictures == [whole]
 }
 
 test "a texture has the same pixels on a page, and is on no other" {
-  (whole, pictures) = (build(textures.parse_list(mixed), 2), paged(mixed, 32).pictures)
+  (whole, pictures) = (build(textures.parse_list(mixed), exact(2, none)), paged(mixed, 32).pictures)
   expect pictures.size == 2
   for name in ["a", "b", "c", "d"] {
     expect pictures.map(picture => cut_out(picture, name)).filter(pixels => pixels.size > 0)

@@ -2,6 +2,7 @@ import ./builder
 import ./helpers { picture_of }
 import ./paging
 import ./rounding { Rounding }
+import ./sizing { Sizing }
 import ./textures
 
 // Writing an index
@@ -240,8 +241,8 @@ test "every index that the builder writes describes its pictures" (
 ) {
   var text = ""
   for n, halvings in [first] + rest { text.add("t{n} sand {1 << halvings} 1 red tan\n") }
-  max_size = limit.map(side => Int(side))
-  lists = paging.split(textures.parse_list(text), padding, max_size, rounding)
-  packed = builder.build_pages(lists, padding, max_size, rounding)
-  expect pictures_in(text_of(packed)) == pages.picture_names(lists.size, max_size)
+  sizing = Sizing { padding, max_size: limit.map(side => Int(side)), rounding }
+  lists = paging.split(textures.parse_list(text), sizing)
+  packed = builder.build_pages(lists, sizing)
+  expect pictures_in(text_of(packed)) == pages.picture_names(lists.size, sizing.max_size)
 }

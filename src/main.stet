@@ -8,6 +8,7 @@ import ./output
 import ./pages { PageSet }
 import ./paging
 import ./rounding { Rounding }
+import ./sizing { Sizing }
 import ./textures
 
 // The only thing that's ever saved is an atlas that was built, and so checked, in this run.
@@ -31,8 +32,12 @@ Options is cli.Cli {
   list as "LIST", folder as "FOLDER", padding as "-p --padding", max_size as "--max-size N"
 }
 
-fn Options.rounding(self) -> Rounding {
-  if @power_of_two { :power_of_two } else { :exact }
+fn Options.sizing(self) -> Sizing {
+  claim result.padding == @padding and result.max_size == @max_size
+  claim (result.rounding is :power_of_two) == @power_of_two
+
+  rounding: Rounding = if @power_of_two { :power_of_two } else { :exact }
+  Sizing { padding: @padding, max_size: @max_size, rounding }
 }
 
 // This is the user's mistake, while any other io.Error is a failure to save.
@@ -40,18 +45,12 @@ data UnreadableList { cause: io.Error }
 
 fn run(options: Options) {
   // The atlas is built from the whole list, with the options that were asked for.
-  claim before paging.split(list, padding, max_size, rounding) {
-    padding == options.padding
-      and max_size == options.max_size
-      and (rounding is :power_of_two) == options.power_of_two
-      and any textures.parse_list returned parsed { list == parsed }
+  claim before paging.split(list, sizing) {
+    sizing == options.sizing() and any textures.parse_list returned parsed { list == parsed }
   }
 
-  claim before builder.build_pages(lists, padding, max_size, rounding) {
-    padding == options.padding
-      and max_size == options.max_size
-      and (rounding is :power_of_two) == options.power_of_two
-      and any paging.split returned split { lists == split }
+  claim before builder.build_pages(lists, sizing) {
+    sizing == options.sizing() and any paging.split returned split { lists == split }
   }
 
   // An engine that asks for powers of two gets them, and rounding up never passes the limit.
@@ -66,16 +65,16 @@ fn run(options: Options) {
 
   claim before output.save(_, plan) { output.check_before_rendering(plan) returned _ }
 
-  list_file = options.list.path()
+  (list_file, sizing) = (options.list.path(), options.sizing())
   text = io.read_text(list_file) catch cause { fail UnreadableList { cause } }
   list = textures.parse_list(text)
-  lists = paging.split(list, options.padding, options.max_size, options.rounding())
+  lists = paging.split(list, sizing)
 
-  picture_names = pages.picture_names(lists.size, options.max_size)
+  picture_names = pages.picture_names(lists.size, sizing.max_size)
   plan = output.Plan { folder: options.folder.path(), picture_names, list_file }
   output.check_before_rendering(plan)
 
-  packed = builder.build_pages(lists, options.padding, options.max_size, options.rounding())
+  packed = builder.build_pages(lists, sizing)
   output.save(packed, plan)
 
   levels = packed.pictures.sum(picture => picture.entries.size)

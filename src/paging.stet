@@ -3,6 +3,7 @@ import ./blocks { Run }
 import ./lengths { MaxSize, Padding, Side }
 import ./packing
 import ./rounding { Rounding }
+import ./sizing { Sizing }
 import ./textures { Texture }
 
 // What can't be split between pages: a group, or a texture that isn't in one.
@@ -25,15 +26,11 @@ pub fn TooLarge.message(self) -> Text {
 
 // Returns the textures of each page. `packing.pack_within` has room for each page's levels, even
 // when the limit is rounded down.
-pub fn split(
-  list: [Texture],
-  padding: Padding,
-  max_size: MaxSize?,
-  rounding: Rounding = :exact,
-) -> List<List<Texture>> {
-  claim if max_size is none { succeeds and result.size == 1 and result[0] == list }
+pub fn split(list: [Texture], sizing: Sizing) -> List<List<Texture>> {
+  claim if sizing.max_size is none { succeeds and result.size == 1 and result[0] == list }
   claim if succeeds and list.size > 0 { is_split(result, list) }
 
+  Sizing { padding, max_size, rounding } = sizing
   limit = rounding.down(max_size else return [copy list])
   if load_of(list).usual_side(padding) <= limit { return [copy list] }
 
@@ -57,8 +54,8 @@ pub proof fn more_room_never_hurts(
   working: MaxSize,
   refusing: MaxSize,
 ) {
-  claim if split(list, padding, working, rounding) returns _
-      and split(list, padding, refusing, rounding) fails TooLarge(_) {
+  claim if split(list, Sizing { padding, max_size: working, rounding }) returns _
+      and split(list, Sizing { padding, max_size: refusing, rounding }) fails TooLarge(_) {
     refusing < working
   }
 }

@@ -1,4 +1,5 @@
 import random
+import ./helpers { exact, rounded }
 import ./tiles
 
 fn texture_of(name: Str, size: Int, group: Text? = none) -> Texture {
@@ -30,32 +31,32 @@ fn sides_of(list: [Texture], padding: Padding) -> List<Side> {
 expect 1 << (size_count - 1) == tiles.max_size
 
 test "forty 512-pixel textures take one page of 4,096, and a hundred take three" {
-  expect split(many(40, 512), 2, 4096).size == 1
-  expect split(many(100, 512), 2, 4096).size == 3
+  expect split(many(40, 512), exact(2, 4096)).size == 1
+  expect split(many(100, 512), exact(2, 4096)).size == 3
 }
 
 test "small textures fill the room beside large ones" {
-  expect split(many(3, 16) + many(3, 64), 2, 104).size == 3
+  expect split(many(3, 16) + many(3, 64), exact(2, 104)).size == 3
 
   // Four of the large ones fit across, and leave a strip at the right and at the bottom.
-  expect split(many(160, 64) + many(700, 8), 2, 400).size == 8
+  expect split(many(160, 64) + many(700, 8), exact(2, 400)).size == 8
 }
 
 test "a large group is placed before textures that are larger than any of its own" {
   groups = List.filled_by(240, n => texture_of("dot-{n}", 1, "group-{n / 40}"))
-  expect split(many(24, 2) + groups, 0, 8).size == 6
+  expect split(many(24, 2) + groups, exact(0, 8)).size == 6
 }
 
 test "a group keeps to one page, and doesn't take in a texture of the same name" {
   list = [texture_of("a", 1, "b"), texture_of("b", 1), texture_of("c", 1, "b")]
-  expect names_on(split(list + [texture_of("d", 1, "b"), texture_of("e", 1, "b")], 0, 2))
+  expect names_on(split(list + [texture_of("d", 1, "b"), texture_of("e", 1, "b")], exact(0, 2)))
     == ["a c d e", "b"]
 }
 
 test "a refusal names the texture or the group, and a limit for the whole list" {
   cave = [texture_of("a", 1), texture_of("b", 64, "cave"), texture_of("c", 64, "cave")]
-  expect split(cave, 2, 104) fails TooLarge { bundle: :group("cave"), working_limit: 136 }
-  expect split([texture_of("a", 64), texture_of("b", 128)], 2, 103) fails TooLarge {
+  expect split(cave, exact(2, 104)) fails TooLarge { bundle: :group("cave"), working_limit: 136 }
+  expect split([texture_of("a", 64), texture_of("b", 128)], exact(2, 103)) fails TooLarge {
     bundle: :texture("a"),
     working_limit: 200,
   }
@@ -63,9 +64,9 @@ test "a refusal names the texture or the group, and a limit for the whole list" 
 
 test "the largest texture and padding are planned without overflow" {
   list = many(3, tiles.max_size)
-  expect split(list, tiles.max_size, Int.max_value()) == [list]
-  expect split(list, tiles.max_size, 150_000).size == 3
-  expect split(list, tiles.max_size, 1) fails TooLarge { .. }
+  expect split(list, exact(tiles.max_size, Int.max_value())) == [list]
+  expect split(list, exact(tiles.max_size, 150_000)).size == 3
+  expect split(list, exact(tiles.max_size, 1)) fails TooLarge { .. }
 }
 
 type Halvings = Int where 0 <= it <= 5
@@ -81,7 +82,7 @@ fn list_of(choices: [Choice]) -> List<Texture> {
 }
 
 fn check_pages(list: [Texture], padding: Padding, limit: MaxSize) {
-  pages = split(list, padding, limit)
+  pages = split(list, exact(padding, limit))
   expect pages.flat_map(page => page.map(texture => texture.name)).sorted()
     == list.map(texture => texture.name).sorted()
   for page in pages {
@@ -96,7 +97,7 @@ fn check_pages(list: [Texture], padding: Padding, limit: MaxSize) {
   if packing.pack(sides_of(list, padding)).longer_side() <= limit {
     expect pages == [copy list]
   } else {
-    expect split(list.reversed(), padding, limit) == pages
+    expect split(list.reversed(), exact(padding, limit)) == pages
   }
 }
 
@@ -139,13 +140,13 @@ test "nor is one that only fits in its usual layout" {
 
 test "pages that will be rounded up are filled to the last power of two within the limit" {
   list = many(2, 64)
-  expect split(list, 2, each(136, 255)).size == 1
-  expect split(list, 2, each(128, 136, 255), :power_of_two).size == 2
-  expect split(list, 2, each(256, Int.max_value()), :power_of_two).size == 1
+  expect split(list, exact(2, each(136, 255))).size == 1
+  expect split(list, rounded(2, each(128, 136, 255))).size == 2
+  expect split(list, rounded(2, each(256, Int.max_value()))).size == 1
 }
 
 test "a texture that would be rounded up past the limit is refused" {
-  expect split(many(1, 64), 2, each(1, 104, 127), :power_of_two) fails TooLarge {
+  expect split(many(1, 64), rounded(2, each(1, 104, 127))) fails TooLarge {
     bundle: :texture("64-0"),
     working_limit: 128,
   }
@@ -167,8 +168,8 @@ test "with rounding, any list has room on its rounded pages, or is told a limit 
 }
 
 fn check_rounded_pages(list: [Texture], padding: Padding, limit: MaxSize) {
-  pages = split(list, padding, limit, :power_of_two)
-  expect pages == split(list, padding, last_power_of_two(limit))
+  pages = split(list, rounded(padding, limit))
+  expect pages == split(list, exact(padding, last_power_of_two(limit)))
   check_pages(list, padding, last_power_of_two(limit))
 }
 
@@ -188,7 +189,7 @@ test "a list has room on its pages at every limit from the first that takes it" 
 
   var has_built = false
   for limit in 1..=load_of(list).usual_side(padding) {
-    pages = split(list, padding, limit) catch TooLarge(_) {
+    pages = split(list, exact(padding, limit)) catch TooLarge(_) {
       expect not has_built
       continue
     }

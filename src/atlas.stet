@@ -61,12 +61,12 @@ spec fn describes(entry: Entry, sprite: Sprite) -> Bool {
 }
 
 // Each entry is where the layout has its square, and the picture is the layout, rounded up.
-spec fn follows(packed: Atlas, layout: Layout, rounding: Rounding) -> Bool {
-  packed.width == rounding.up(layout.width)
-    and packed.height == rounding.up(layout.height)
-    and every i, entry in packed.entries {
-      entry.x == layout.squares[i].x + packed.padding
-        and entry.y == layout.squares[i].y + packed.padding
+spec fn follows(picture: Atlas, layout: Layout, rounding: Rounding) -> Bool {
+  picture.width == rounding.up(layout.width)
+    and picture.height == rounding.up(layout.height)
+    and every i, entry in picture.entries {
+      entry.x == layout.squares[i].x + picture.padding
+        and entry.y == layout.squares[i].y + picture.padding
     }
 }
 

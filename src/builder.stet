@@ -1,4 +1,4 @@
-// Turns a list of textures into an atlas, or into the pages of one.
+// Turns textures into an atlas, or into the pages of one.
 import ./atlas { Atlas, Entry, Sprite }
 import ./light { Rgb }
 import ./mips
@@ -15,16 +15,16 @@ pub fn SeamFound.message(self) -> Text {
   "'{@name}' has a seam at level {@level}, so nothing was saved"
 }
 
-// Builds a picture for each of the lists that `paging.split` returned.
-pub fn build_pages(lists: [List<Texture>], sizing: Sizing) -> PageSet {
-  require sizing.max_size is not none or lists.size == 1
+// Builds a picture for each page's textures, as `paging.split` returned them.
+pub fn build_pages(textures_by_page: [List<Texture>], sizing: Sizing) -> PageSet {
+  require sizing.max_size is not none or textures_by_page.size == 1
 
   claim if fails { build failed _ }
   claim if succeeds {
     result.padding == sizing.padding and result.max_size == sizing.max_size
   }
 
-  claim if succeeds { result.pictures.size == lists.size }
+  claim if succeeds { result.pictures.size == textures_by_page.size }
   claim if succeeds {
     every picture in result.pictures {
       sizing.rounding.allows(picture.width) and sizing.rounding.allows(picture.height)
@@ -32,19 +32,20 @@ pub fn build_pages(lists: [List<Texture>], sizing: Sizing) -> PageSet {
   }
 
   claim if succeeds {
-    every page, list in lists {
-      any build(textures) returned picture {
-        textures == list and identical(picture, result.pictures[page])
+    every page, textures in textures_by_page {
+      any build(given) returned picture {
+        given == textures and identical(picture, result.pictures[page])
       }
     }
   }
 
   var pictures = List<Atlas>()
-  for list in lists { pictures.push(build(list, sizing)) }
+  for textures in textures_by_page { pictures.push(build(textures, sizing)) }
   PageSet(pictures, sizing.padding, sizing.max_size)
 }
 
-pub fn build(list: [Texture], sizing: Sizing) -> Atlas {
+// Builds one picture: the whole atlas, or a page.
+pub fn build(textures: [Texture], sizing: Sizing) -> Atlas {
   claim if succeeds {
     result.padding == sizing.padding and result.is_within(sizing.max_size)
   }
@@ -53,16 +54,16 @@ pub fn build(list: [Texture], sizing: Sizing) -> Atlas {
     sizing.rounding.allows(result.width) and sizing.rounding.allows(result.height)
   }
 
-  // Nothing but the seam check can refuse a list.
+  // Nothing but the seam check can refuse them.
   claim if fails { checked_sprites failed _ }
 
   // Every level of every texture passed the seam check, and is in the picture where an entry says.
   claim if succeeds {
-    every texture in list { checked_sprites(texture, levels_of(texture)) returned _ }
+    every texture in textures { checked_sprites(texture, levels_of(texture)) returned _ }
   }
 
   claim if succeeds {
-    every texture in list {
+    every texture in textures {
       every level, tile in levels_of(texture) {
         any entry in result.entries { holds(result, entry, texture.name, level, tile) }
       }
@@ -71,12 +72,12 @@ pub fn build(list: [Texture], sizing: Sizing) -> Atlas {
 
   // There are no other entries.
   claim if succeeds {
-    result.entries.size == list.sum(texture => levels_of(texture).size)
+    result.entries.size == textures.sum(texture => levels_of(texture).size)
   }
 
   var sprites = List<Sprite>()
-  for at, texture in list {
-    invariant every done in list[..at] {
+  for at, texture in textures {
+    invariant every done in textures[..at] {
       every level, tile in levels_of(done) {
         any sprite in sprites { is_sprite_of(sprite, done.name, level, tile) }
       }
@@ -131,13 +132,13 @@ spec fn is_sprite_of(sprite: Sprite, name: Text, level: Int, tile: Tile<Rgb>) ->
     }
 }
 
-spec fn holds(packed: Atlas, entry: Entry, name: Text, level: Int, tile: Tile<Rgb>) -> Bool {
+spec fn holds(picture: Atlas, entry: Entry, name: Text, level: Int, tile: Tile<Rgb>) -> Bool {
   entry.name == name
     and entry.level == level
     and entry.size == tile.size
-    and every y in entry.y - packed.padding..entry.y + entry.size + packed.padding {
-      every x in entry.x - packed.padding..entry.x + entry.size + packed.padding {
-        packed.rows[y][x] == tile.repeated(x - entry.x, y - entry.y).pixel()
+    and every y in entry.y - picture.padding..entry.y + entry.size + picture.padding {
+      every x in entry.x - picture.padding..entry.x + entry.size + picture.padding {
+        picture.rows[y][x] == tile.repeated(x - entry.x, y - entry.y).pixel()
       }
     }
 }

@@ -7,9 +7,8 @@ import ./textures { Kind, Ramp }
 
 test "every level of every texture is in the atlas once" {
   list = textures.parse_list("a clouds 2 1 red blue\nb clouds 8 2 tan green\nc clouds 1 1 red tan")
-  expect build(list, exact(1, none)).entries
-      .map(entry => "{entry.name}{entry.level}:{entry.size}")
-      .join(" ")
+  entries = build(list, exact(1, none)).entries
+  expect entries.map(entry => "{entry.name}{entry.level}:{entry.size}").join(" ")
     == "b0:8 b1:4 a0:2 b2:2 a1:1 b3:1 c0:1"
 }
 
@@ -45,11 +44,11 @@ expect SeamFound { name: "rock", level: 3 }.message()
   == "'rock' has a seam at level 3, so nothing was saved"
 
 // Cuts one texture out of an atlas: the rows of each of its levels, from the largest down.
-fn cut_out(packed: Atlas, name: Str) -> List<Pixel> {
-  entries = packed.entries.filter(entry => entry.name == name).sorted_by(entry => entry.level)
+fn cut_out(picture: Atlas, name: Str) -> List<Pixel> {
+  entries = picture.entries.filter(entry => entry.name == name).sorted_by(entry => entry.level)
   var pixels = List<Pixel>()
   for entry in entries {
-    for row in packed.rows[entry.y..entry.y + entry.size] {
+    for row in picture.rows[entry.y..entry.y + entry.size] {
       pixels.extend(row[entry.x..entry.x + entry.size])
     }
   }

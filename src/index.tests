@@ -242,7 +242,8 @@ test "every index that the builder writes describes its pictures" (
   var text = ""
   for n, halvings in [first] + rest { text.add("t{n} sand {1 << halvings} 1 red tan\n") }
   sizing = Sizing { padding, max_size: limit.map(side => Int(side)), rounding }
-  lists = paging.split(textures.parse_list(text), sizing)
-  packed = builder.build_pages(lists, sizing)
-  expect pictures_in(text_of(packed)) == pages.picture_names(lists.size, sizing.max_size)
+  textures_by_page = paging.split(textures.parse_list(text), sizing)
+  page_set = builder.build_pages(textures_by_page, sizing)
+  expect pictures_in(text_of(page_set))
+    == pages.picture_names(textures_by_page.size, sizing.max_size)
 }

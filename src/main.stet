@@ -12,8 +12,8 @@ import ./sizing { Sizing }
 import ./textures
 
 // The only thing that's ever saved is an atlas that was built, and so checked, in this run.
-claim before output.save(packed, _) {
-  any builder.build_pages returned built { identical(packed, built) }
+claim before output.save(page_set, _) {
+  any builder.build_pages returned built { identical(page_set, built) }
 }
 
 claim never uses files except [files.read, output.save]
@@ -49,13 +49,13 @@ fn run(options: Options) {
     sizing == options.sizing() and any textures.parse_list returned parsed { list == parsed }
   }
 
-  claim before builder.build_pages(lists, sizing) {
-    sizing == options.sizing() and any paging.split returned split { lists == split }
+  claim before builder.build_pages(textures_by_page, sizing) {
+    sizing == options.sizing() and any paging.split returned split { textures_by_page == split }
   }
 
   // An engine that asks for powers of two gets them, and rounding up never passes the limit.
-  claim before output.save(packed, _) {
-    every picture in packed.pictures {
+  claim before output.save(page_set, _) {
+    every picture in page_set.pictures {
       picture.is_within(options.max_size)
         and if options.power_of_two {
           picture.width.is_power_of_two() and picture.height.is_power_of_two()
@@ -68,24 +68,25 @@ fn run(options: Options) {
   (list_file, sizing) = (options.list.path(), options.sizing())
   text = io.read_text(list_file) catch cause { fail UnreadableList { cause } }
   list = textures.parse_list(text)
-  lists = paging.split(list, sizing)
+  textures_by_page = paging.split(list, sizing)
 
-  picture_names = pages.picture_names(lists.size, sizing.max_size)
+  picture_names = pages.picture_names(textures_by_page.size, sizing.max_size)
   plan = output.Plan { folder: options.folder.path(), picture_names, list_file }
   output.check_before_rendering(plan)
 
-  packed = builder.build_pages(lists, sizing)
-  output.save(packed, plan)
+  page_set = builder.build_pages(textures_by_page, sizing)
+  output.save(page_set, plan)
 
-  levels = packed.pictures.sum(picture => picture.entries.size)
+  levels = page_set.pictures.sum(picture => picture.entries.size)
   Console.print("checked {levels.with_noun("level", "levels")}, and found no seams")
-  Console.print("saved {describe(packed)} pixels")
+  Console.print("saved {describe(page_set)} pixels")
 }
 
-fn describe(packed: PageSet) -> Text {
-  match packed.max_size {
-    none => "an atlas of {packed.pictures[0].width} by {packed.pictures[0].height}"
-    some(limit) => "{packed.pictures.size.with_noun("page", "pages")} of at most {limit} by {limit}"
+fn describe(page_set: PageSet) -> Text {
+  match page_set.max_size {
+    none => "an atlas of {page_set.pictures[0].width} by {page_set.pictures[0].height}"
+    some(limit) =>
+      "{page_set.pictures.size.with_noun("page", "pages")} of at most {limit} by {limit}"
   }
 }
 

@@ -40,8 +40,9 @@ fn check_under_lock(folder: io.Folder, plan: Plan) -> List<Text> {
   stale
 }
 
-pub fn save(packed: PageSet, plan: Plan) {
-  proved require plan.picture_names == pages.picture_names(packed.pictures.size, packed.max_size)
+pub fn save(page_set: PageSet, plan: Plan) {
+  proved require plan.picture_names
+    == pages.picture_names(page_set.pictures.size, page_set.max_size)
 
   // Of the user's files, it only removes the index, and the pictures that only the old one
   // described.
@@ -59,7 +60,7 @@ pub fn save(packed: PageSet, plan: Plan) {
   folder = io.Folder.open_or_create(plan.folder)
   _lock = folder.lock()
   stale = check_under_lock(folder, plan)
-  replace_files(folder, packed, plan.picture_names, stale)
+  replace_files(folder, page_set, plan.picture_names, stale)
 }
 
 // An index that's missing, or that this user can't read as text, describes nothing.
@@ -101,10 +102,10 @@ fn refuse_link(folder: io.Folder, name: Str) {
   if folder.stat(name)?.kind == :link { fail folder.error(name, :link) }
 }
 
-fn replace_files(folder: io.Folder, packed: PageSet, names: [Text], stale: [Text]) {
+fn replace_files(folder: io.Folder, page_set: PageSet, names: [Text], stale: [Text]) {
   folder.remove_tree(drafts_name, durable: false)  // A run that was killed may have left it.
   {
-    write_drafts(folder, packed, names)
+    write_drafts(folder, page_set, names)
     publish_drafts(folder, names, stale)
   } catch e {
     folder.remove_tree(drafts_name) catch _ {}  // The first failure is the one to report.
@@ -117,11 +118,11 @@ fn replace_files(folder: io.Folder, packed: PageSet, names: [Text], stale: [Text
 fn draft_of(name: Str) -> Text { "{drafts_name}/{name}" }
 
 // The drafts are synced together, since there may be thousands.
-fn write_drafts(folder: io.Folder, packed: PageSet, names: [Text]) {
+fn write_drafts(folder: io.Folder, page_set: PageSet, names: [Text]) {
   folder.make_folders(drafts_name, durable: false)
-  write_draft(folder, index_name, add => add(index.text_of(packed)))
+  write_draft(folder, index_name, add => add(index.text_of(page_set)))
   for number, name in names {
-    write_draft(folder, name, add => packed.pictures[number].write_ppm(add))
+    write_draft(folder, name, add => page_set.pictures[number].write_ppm(add))
   }
 
   file_changes.sync_reachable(folder, names.map(name => draft_of(name)) + [draft_of(index_name)])

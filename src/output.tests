@@ -17,11 +17,11 @@ fn pages_of(count: Int, size: Int) -> PageSet {
 }
 
 // Returns the name and the bytes of each picture.
-fn files_of(packed: PageSet) -> List<(Text, List<u8>)> {
-  List.filled_by(packed.pictures.size, number => {
+fn files_of(page_set: PageSet) -> List<(Text, List<u8>)> {
+  List.filled_by(page_set.pictures.size, number => {
     var bytes = List<u8>()
-    packed.pictures[number].write_ppm(piece => bytes.extend(piece))
-    (if packed.max_size is none { "atlas.ppm" } else { "atlas-{number}.ppm" }, bytes)
+    page_set.pictures[number].write_ppm(piece => bytes.extend(piece))
+    (if page_set.max_size is none { "atlas.ppm" } else { "atlas-{number}.ppm" }, bytes)
   })
 }
 
@@ -29,20 +29,20 @@ fn has_file(name: Str, bytes: [u8]) -> Bool {
   io.exists("out/{name}") and io.read("out/{name}") == bytes
 }
 
-fn has_picture(packed: PageSet) -> Bool {
-  files_of(packed).all(((name, bytes)) => has_file(name, bytes))
+fn has_picture(page_set: PageSet) -> Bool {
+  files_of(page_set).all(((name, bytes)) => has_file(name, bytes))
 }
 
-fn has_index(packed: PageSet) -> Bool { has_file("atlas.txt", index.text_of(packed)) }
+fn has_index(page_set: PageSet) -> Bool { has_file("atlas.txt", index.text_of(page_set)) }
 
 // A save spares the user's list. This path leads to no file, so it never gets one refused.
 const no_list: Path = "no-such-list"
 
-fn plan_for(packed: PageSet, folder: Path, list_file: Path) -> Plan {
-  Plan { folder, picture_names: files_of(packed).map(file => file.0), list_file }
+fn plan_for(page_set: PageSet, folder: Path, list_file: Path) -> Plan {
+  Plan { folder, picture_names: files_of(page_set).map(file => file.0), list_file }
 }
 
-fn save_in(folder: Path, packed: PageSet) { save(packed, plan_for(packed, folder, no_list)) }
+fn save_in(folder: Path, page_set: PageSet) { save(page_set, plan_for(page_set, folder, no_list)) }
 
 // Returns everything below a folder, with the bytes of each file and the target of each link.
 fn contents_of(path: Path) -> List<(Text, FileKind, List<u8>)> {
@@ -305,10 +305,10 @@ fn path_to(file: Str, naming: Naming) -> Path {
 }
 
 // Makes the two calls that a run does, and returns false if it's refused for the list's sake.
-fn save_unless_in_the_way(packed: PageSet, list_file: Path) -> Bool {
-  plan = plan_for(packed, "out", list_file)
+fn save_unless_in_the_way(page_set: PageSet, list_file: Path) -> Bool {
+  plan = plan_for(page_set, "out", list_file)
   check_before_rendering(plan) catch ListAtRisk(_) { return false }
-  save(packed, plan) catch ListAtRisk(_) { return false }
+  save(page_set, plan) catch ListAtRisk(_) { return false }
   true
 }
 

@@ -126,9 +126,9 @@ const size_count = 15
 // How many levels there are of each size, which is all that a layout depends on.
 data Load { counts: [Int; size_count] = [0; size_count] }
 
-fn load_of(list: [Texture]) -> Load {
+fn load_of(textures: [Texture]) -> Load {
   var load = Load {}
-  for texture in list {
+  for texture in textures {
     for power in 0..size_count {
       if 1 << power <= texture.size { load.counts[power] += 1 }
     }

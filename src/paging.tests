@@ -15,9 +15,9 @@ fn names_on(pages: [List<Texture>]) -> List<Text> {
 }
 
 // The padded levels, worked out without a Load.
-fn sides_of(list: [Texture], padding: Padding) -> List<Side> {
+fn sides_of(textures: [Texture], padding: Padding) -> List<Side> {
   var sides = List<Side>()
-  for texture in list {
+  for texture in textures {
     var size: Int = texture.size
     while size > 0 {
       sides.push(size + 2 * padding)

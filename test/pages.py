@@ -9,45 +9,26 @@ import random
 import re
 import subprocess
 
+from saved import read_folder
+
 
 def run(*options):
     command = [os.environ["PROGRAM"], "list", "out", *map(str, options)]
     return subprocess.run(command, capture_output=True, text=True)
 
 
-def read_picture(name, width, height):
-    with open(f"out/{name}", "rb") as file:
-        *header, pixels = file.read().split(b"\n", 3)
-    assert header == [b"P6", f"{width} {height}".encode(), b"255"]
-    assert len(pixels) == 3 * width * height
-    return [pixels[3 * width * y:3 * width * (y + 1)] for y in range(height)]
-
-
-def read_folder(padding):
+def read_levels(padding):
     """Returns the pictures, and each level's page, padded square and padded pixels."""
-    with open("out/atlas.txt") as file:
-        header, *lines = [line.split() for line in file if not line.startswith("#")]
-    if header[0] == "atlas":
-        sizes = {"atlas.ppm": header[1:3]}
-        lines = [line + ["0"] for line in lines]
-    else:
-        count = int(header[1])
-        assert [line[:2] for line in lines[:count]] == [["page", str(n)] for n in range(count)]
-        sizes = {f"atlas-{line[1]}.ppm": line[2:] for line in lines[:count]}
-        lines = lines[count:]
-    assert header[-1] == str(padding)
+    files, places = read_folder("out", padding)
 
     # Every run is into one folder, so this finds any page that's stale.
-    assert set(os.listdir("out")) == {"atlas.txt", *sizes}
-    pictures = [read_picture(name, *map(int, size)) for name, size in sizes.items()]
+    assert set(os.listdir("out")) == {"atlas.txt", *files}
 
-    levels = {}
-    for _, name, *numbers in lines:
-        level, x, y, size, page = map(int, numbers)
+    pictures, levels = list(files.values()), {}
+    for key, (x, y, size, page) in places.items():
         left, top, side = x - padding, y - padding, size + 2 * padding
         pixels = [row[3 * left:3 * (left + side)] for row in pictures[page][top:top + side]]
-        levels[name, level] = (page, (left, top, side), pixels)
-    assert len(levels) == len(lines) and list(levels) == sorted(levels)
+        levels[key] = (page, (left, top, side), pixels)
     return pictures, levels
 
 
@@ -77,24 +58,24 @@ def check(textures, padding, limit, is_rounded):
             ending = f"group={group}" if group else ""
             print(name, "moss", size, 1, f"navy white seed={seed}", ending, file=file)
     assert run("-p", padding).returncode == 0
-    [whole], expected = before = read_folder(padding)
+    [whole], expected = before = read_levels(padding)
 
     options = ["-p", padding]
     if is_rounded:
         options.append("--power-of-two")
         assert run(*options).returncode == 0
-        [whole], levels = before = read_folder(padding)
+        [whole], levels = before = read_levels(padding)
         assert levels == expected, "a level moved or changed"
         check_page(whole, [square for _, square, _ in levels.values()], math.inf, is_rounded)
 
     result = run(*options, "--max-size", limit)
     if result.returncode == 2:
-        assert read_folder(padding) == before
+        assert read_levels(padding) == before
         limit = int(re.search(r"--max-size (\d+)$", result.stderr)[1])
         result = run(*options, "--max-size", limit)
     assert result.returncode == 0, result.stderr
 
-    pictures, levels = read_folder(padding)
+    pictures, levels = read_levels(padding)
     assert list(levels) == list(expected)
     page_of = {}
     for (name, level), (page, _, pixels) in levels.items():

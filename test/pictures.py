@@ -5,28 +5,20 @@ import os
 import subprocess
 import zlib
 
+from saved import read_folder
+
 KINDS = ["stone", "moss", "sand", "clouds"]
 
 
 def build(textures, padding):
-    """Returns the atlas's size, its bytes, and the x, y and size of each name and level."""
+    """Returns the atlas's rows, and the place of each name and level."""
     with open("list", "w") as file:
         for name, (kind, size, period) in textures.items():
             print(name, kind, size, period, "#102030 #a09060 #f0fff0", file=file)
     subprocess.run([os.environ["PROGRAM"], "list", "out", "-p", str(padding)], check=True)
 
-    with open("out/atlas.ppm", "rb") as file:
-        magic, dimensions, depth, pixels = file.read().split(b"\n", 3)
-    width, height = map(int, dimensions.split())
-    assert (magic, depth, len(pixels)) == (b"P6", b"255", 3 * width * height)
-
-    with open("out/atlas.txt") as file:
-        header, *lines = [line.split() for line in file if not line.startswith("#")]
-    assert header == ["atlas", str(width), str(height), str(padding)]
-    places = {(name, int(level)): tuple(map(int, rest)) for _, name, level, *rest in lines}
-    assert len(places) == len(lines)
-    assert list(places) == sorted(places), "the index isn't in order"
-    return width, height, pixels, places
+    pictures, places = read_folder("out", padding)
+    return pictures["atlas.ppm"], places
 
 
 def to_linear(byte):
@@ -43,11 +35,12 @@ def square(start, stop):
 
 
 def check(textures, padding):
-    width, height, pixels, places = build(textures, padding)
+    rows, places = build(textures, padding)
+    width, height = len(rows[0]) // 3, len(rows)
 
     def pixel(place, x, y):
-        at = 3 * ((place[1] + y) * width + place[0] + x)
-        return pixels[at:at + 3]
+        at = 3 * (place[0] + x)
+        return rows[place[1] + y][at:at + 3]
 
     assert {key: place[2] for key, place in places.items()} == {
         (name, level): size >> level
@@ -57,7 +50,7 @@ def check(textures, padding):
 
     taken = set()
     for key, place in places.items():
-        left, top, size = place
+        left, top, size, _ = place
         for x, y in square(-padding, size + padding):
             assert 0 <= left + x < width and 0 <= top + y < height, f"{key} sticks out"
             assert (left + x, top + y) not in taken, f"{key} overlaps another"
@@ -95,10 +88,10 @@ def check(textures, padding):
 
 
 def checksum_of_look(kind):
-    width, _, pixels, places = build({"a": (kind, 1024, 6)}, 2)
+    rows, places = build({"a": (kind, 1024, 6)}, 2)
     return zlib.crc32(b"".join(
-        pixels[3 * (y * width + left):3 * (y * width + left + size)]
-        for left, top, size in places.values()
+        rows[y][3 * left:3 * (left + size)]
+        for left, top, size, _ in places.values()
         for y in range(top, top + size)
     ))
 

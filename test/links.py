@@ -13,6 +13,7 @@ ATLAS, PAGES = [], ["--max-size", "5"]
 NAMES = [(ATLAS, "atlas.ppm"), (PAGES, "atlas-0.ppm"), (PAGES, "atlas-1.ppm")]
 NAMES += [(ATLAS, "atlas.txt"), (PAGES, "atlas.txt")]
 TARGETS = ["mine", "list", "missing", ".", "onward", "{name}"]
+TARGETS += ["older/atlas.ppm", "../older/atlas.ppm"]
 TARGETS += ["../mine", "../list", "../missing", "..", "../out/mine", "{top}/mine", "/dev/null"]
 
 
@@ -25,8 +26,8 @@ def everything_in(top):
 
 
 def check(top, earlier, name, target, later, list_file):
-    def run(options):
-        command = [os.environ["PROGRAM"], list_file, "out", *options]
+    def run(options, folder="out"):
+        command = [os.environ["PROGRAM"], list_file, folder, *options]
         result = subprocess.run(command, cwd=top, capture_output=True, text=True)
         return result.returncode, result.stdout, result.stderr
 
@@ -35,9 +36,12 @@ def check(top, earlier, name, target, later, list_file):
         (folder / "list").write_text("a sand 1 1 red tan\nb sand 1 1 red blue\n")
         (folder / "mine").write_text("mine")
     (top / "out/onward").symlink_to("../mine")
-    assert run(earlier)[0] == 0
+    if "older" in target:
+        assert run(ATLAS, os.path.normpath(f"out/{target}/.."))[0] == 0
+    if earlier is not None:
+        assert run(earlier)[0] == 0
+        (top / "out" / name).unlink()
 
-    (top / "out" / name).unlink()
     (top / "out" / name).symlink_to(target.format(name=name, top=top))
     before = everything_in(top)
     result = run(later)
@@ -47,7 +51,12 @@ def check(top, earlier, name, target, later, list_file):
 
 
 # The second save replaces the picture if it has the first one's options, and otherwise removes it.
-cases = itertools.product(NAMES, TARGETS, [ATLAS, PAGES], ["list", "out/list"])
-for (earlier, name), target, later, list_file in cases:
+saves = [(earlier, name, later) for earlier, name in NAMES for later in (ATLAS, PAGES)]
+
+# The link may also be in a folder that was never saved into.
+saves += [(None, name, later) for later, name in NAMES]
+
+cases = itertools.product(saves, TARGETS, ["list", "out/list"])
+for (earlier, name, later), target, list_file in cases:
     with tempfile.TemporaryDirectory(dir=".") as top:
         check(Path(top).resolve(), earlier, name, target, later, list_file)

@@ -36,18 +36,9 @@ ln -s first/atlas.txt link
 expect_exit 2 "$PROGRAM" link first
 cmp list first/atlas.txt
 
-# The folder may be a link, but the picture in it may not.
+# The folder may be a link. links.py tries the links in it, which are refused.
 ln -s second linked
 expect_exit 0 "$PROGRAM" patches linked
-ln -s built/atlas.ppm art/atlas.ppm
-expect_exit 3 "$PROGRAM" patches art
-expect_text err 'symbolic link'
-
-# One that leads out of the folder gets the same line, and nothing else.
-mkdir outward
-ln -s ../second/atlas.ppm outward/atlas.ppm
-expect_exit 3 "$PROGRAM" list outward
-echo "atlas: \"outward/atlas.ppm\": it's a symbolic link, which isn't followed" | diff - err
 
 expect_exit 2 "$PROGRAM" missing art/built
 expect_text err 'no such file or folder'

@@ -12,9 +12,10 @@
 7. The same list and options always give the same files. A texture's look depends only on its kind,
    size, period, colors and seed, and stays the same from one version of the builder to the next,
    since games ship it.
-8. A level and its padding have the same pixels with `--max-size`, `--power-of-two`, both or neither.
-9. With `--max-size`, every level is on exactly one page, with the rest of its texture and its group,
-   and no page is wider or taller than the limit, even after any rounding up.
+8. A level and its padding have the same pixels with `--max-size`, `--power-of-two`, both or
+   neither.
+9. With `--max-size`, every level is on exactly one page, with the rest of its texture and its
+   group, and no page is wider or taller than the limit, even after any rounding up.
 10. A list that builds with one limit builds with every higher one, given the same other options.
 11. With `--power-of-two`, both sides of every saved picture are powers of two.
 12. A save removes only the pictures that the old index described and the new one doesn't. An index

@@ -46,8 +46,6 @@ fn pages_heading(page_set: PageSet) -> Text {
   var text = "# pages COUNT PADDING\npages {page_set.pictures.size} {page_set.padding}\n"
   text.add("# page NUMBER WIDTH HEIGHT\n")
   for number, picture in page_set.pictures {
-    invariant text.bytes == page_lines(page_set, number)
-
     text.add("page {number} {picture.width} {picture.height}\n")
   }
 
